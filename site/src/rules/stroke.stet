@@ -1,0 +1,46 @@
+// What the artist has drawn. The circulation is worked out from the strokes and nothing else.
+import json { Json }
+import ./paper
+import ./point { Point }
+
+pub const thinnest = 2.2
+pub const widest = 28.0
+
+// A stroke's dabs are about this far apart.
+pub const spacing = 6.0
+
+// Past either of these a poster is full, which keeps the page quick.
+pub const max_strokes = 200
+pub const max_dabs = 12_000
+
+pub table Pigment | label: Str {
+  crimson         | "Crimson"
+  orange          | "Orange"
+  gold            | "Gold"
+  teal            | "Teal"
+  cobalt          | "Cobalt"
+  plum            | "Plum"
+  sepia           | "Sepia"
+}
+
+pub Pigment is Json
+
+pub data Dab { at: Point, width: F64 }
+  where thinnest <= width <= widest and 0.0 <= at.x <= paper.width and 0.0 <= at.y <= paper.height
+
+pub Dab is Json
+
+pub data Stroke { pigment: Pigment, dabs: List<Dab> } where dabs.size >= 2
+pub Stroke is Json
+
+pub type Gauge = hairline | lane | highway
+
+pub fn gauge_of(width: F64) -> Gauge {
+  if width < 4.5 { :hairline } else if width < 16.0 { :lane } else { :highway }
+}
+
+pub fn Stroke.gauge(self) -> Gauge { gauge_of(@dabs.sum(dab => dab.width) / F64(@dabs.size)) }
+
+pub fn fit_on_a_poster(strokes: [Stroke]) -> Bool {
+  strokes.size <= max_strokes and strokes.sum(stroke => stroke.dabs.size) <= max_dabs
+}
