@@ -1,0 +1,168 @@
+// Joins strokes to the circulation. An end that touches an earlier vessel makes a junction there.
+// A loose end gets a flight from the cannon, or a vein that leads home.
+import math { pi }
+import ./paper
+import ./point { Point, arc }
+import ./stroke { Pigment, Stroke, spacing }
+
+// The first two junctions. The rest are numbered as they're made.
+pub const gate = 0
+pub const cannon = 1
+
+// An end joins a vessel if it's this close to its wall.
+const reach = 9.0
+
+pub type Kind = flight | vessel(Pigment) | vein
+
+pub data Channel {
+  kind: Kind,
+  points: List<Point>,
+  // A vessel's width at each point.
+  widths: List<F64> = [],
+  // The junction at each point that has one. Both ends do.
+  junctions: Map<Int, Int> = Map(),
+  // A guess at the pressure at a vessel's two ends, from 1 at the cannon to 0 in the veins.
+  levels: (F64, F64) = (0.0, 0.0),
+}
+
+pub type Plumbing {
+  pub readonly channels: List<Channel> = [],
+  pub readonly junction_count: Size = 2,
+}
+
+data Spot { channel: Int, index: Int }
+type Hookup = from_cannon | to_vein | onto(Spot)
+
+// A stroke only ever adds channels at the end of the list, so earlier ones keep their numbers.
+pub fn Plumbing.new(strokes: [Stroke]) -> Plumbing {
+  var plumbing = Plumbing {}
+  if strokes.is_empty() { return plumbing }
+
+  for side in [-1.0, 1.0] {
+    plumbing.lay(Channel { kind: :vein, points: half_ring(side) }, gate, plumbing.new_junction())
+  }
+
+  for stroke in strokes { plumbing.add_vessel(stroke) }
+  plumbing
+}
+
+// The two great veins hug the ring, and all the others branch from them.
+fn half_ring(side: F64) -> List<Point> {
+  List.filled_by(61, i => {
+    paper.ring_center + Point.polar(paper.ring_radius, pi / 2.0 + side * pi * F64(i) / 60.0)
+  })
+}
+
+fn Plumbing.add_vessel(edit self, stroke: Stroke) {
+  var points = stroke.dabs.map(dab => dab.at)
+  last = points.size - 1
+  (start, end) = @hookups(@vessel_near(points[0]), @vessel_near(points[last]))
+  if start is :onto(spot) { bend(edit points, 0, @point_at(spot)) }
+  if end is :onto(spot) { bend(edit points, last, @point_at(spot)) }
+
+  from = @connect(start, points[0])
+  to = @connect(end, points[last])
+  widths = stroke.dabs.map(dab => dab.width)
+  levels = (@level(start), @level(end))
+  @lay(Channel { kind: :vessel(stroke.pigment), points, widths, levels }, from, to)
+}
+
+// Nothing flows between equal pressures, so this chooses hookups that are well apart.
+fn Plumbing.hookups(self, start: Hookup?, end: Hookup?) -> (Hookup, Hookup) {
+  match (start, end) {
+    (some(a), some(b)) if (@level(a) - @level(b)).abs() >= 0.15 => (a, b)
+    (some(a), _) => (a, if @level(a) >= 0.3 { :to_vein } else { :from_cannon })
+    (none, some(b)) => (if @level(b) <= 0.7 { :from_cannon } else { :to_vein }, b)
+    (none, none) => (:from_cannon, :to_vein)
+  }
+}
+
+fn Plumbing.level(self, hookup: Hookup) -> F64 {
+  match hookup {
+    :from_cannon => 1.0
+    :to_vein => 0.0
+    :onto(spot) => {
+      channel = @channels[spot.channel]
+      (start, end) = channel.levels
+      start + (end - start) * F64(spot.index) / F64(channel.points.size - 1)
+    }
+  }
+}
+
+// Lays whatever a vessel's end needs, and returns the junction there.
+fn Plumbing.connect(edit self, hookup: Hookup, end: Point) -> Int {
+  if hookup is :onto(spot) { return @junction_at(spot) }
+
+  junction = @new_junction()
+  if hookup is :from_cannon {
+    @lay(Channel { kind: :flight, points: flight_to(end) }, cannon, junction)
+  } else {
+    mouth = @nearest(end, kind => kind is :vein) else panic("the great veins are laid first")
+    points = vein_between(end, @point_at(mouth))
+    @lay(Channel { kind: :vein, points }, junction, @junction_at(mouth))
+  }
+
+  junction
+}
+
+fn Plumbing.lay(edit self, take channel: Channel, from: Int, to: Int) {
+  channel.junctions[0] = from
+  channel.junctions[channel.points.size - 1] = to
+  @channels.push(channel)
+}
+
+fn Plumbing.new_junction(edit self) -> Int {
+  @junction_count += 1
+  @junction_count - 1
+}
+
+fn Plumbing.junction_at(edit self, spot: Spot) -> Int {
+  junction = @channels[spot.channel].junctions.get(spot.index) else @new_junction()
+  @channels[spot.channel].junctions[spot.index] = junction
+  junction
+}
+
+fn Plumbing.point_at(self, spot: Spot) -> Point { @channels[spot.channel].points[spot.index] }
+
+fn Plumbing.vessel_near(self, end: Point) -> Hookup? {
+  spot = try @nearest(end, kind => kind is :vessel(_))
+  gap = @point_at(spot).distance(end) - @channels[spot.channel].widths[spot.index] / 2.0
+  if gap <= reach { :onto(spot) } else { none }
+}
+
+fn Plumbing.nearest(self, target: Point, is_wanted: fn(Kind) -> Bool) -> Spot? {
+  var best: Spot? = none, least = F64.infinity()
+  for number, channel in @channels {
+    if not is_wanted(channel.kind) { continue }
+    for index, point in channel.points {
+      distance = point.distance(target)
+      if distance < least { (best, least) = (Spot { channel: number, index }, distance) }
+    }
+  }
+
+  best
+}
+
+// Pulls one end of a line onto `target`, and the points near that end part of the way.
+fn bend(edit points: [Point], end: Int, target: Point) {
+  shift = target - points[end]
+  span = F64(min(points.size - 1, 8))
+  for i in 0..points.size {
+    points[i] += shift * max(1.0 - F64((i - end).abs()) / span, 0.0)
+  }
+}
+
+fn flight_to(net: Point) -> List<Point> {
+  aim = Point(paper.muzzle.toward(net, 0.3).x, max(min(paper.muzzle.y, net.y) - 230.0, -40.0))
+  arc(paper.muzzle, aim, net, 40)
+}
+
+// A vein meanders, so that it doesn't look ruled.
+fn vein_between(from: Point, to: Point) -> List<Point> {
+  segments = (from.distance(to) / spacing).to_int_clamped(1, 1000)
+  sideways = Point(from.y - to.y, to.x - from.x) * 0.06
+  List.filled_by(segments + 1, i => {
+    fraction = F64(i) / F64(segments)
+    paper.kept_inside_border(from.toward(to, fraction) + sideways * (2.0 * pi * fraction).sin())
+  })
+}
