@@ -1,0 +1,100 @@
+// The circulation of a whole poster: which way the blood runs in each stretch, and how much of it.
+import ./plumbing { Channel, Plumbing }
+import ./pressure { Pipe, pressures, ranks }
+import ./stroke { Stroke }
+import ./traffic { Link, Traffic, home }
+
+// Flights and veins hardly resist, so it's only the artist's vessels that compete.
+const open_road = 1e8
+
+// Every vessel resists as if it were this many segments longer, or a dot would outdo any road.
+const entrance = 14.0
+
+// The part of a channel between two junctions. Blood runs from the point `start` to `end`, which
+// may be the earlier of the two.
+pub data Stretch { channel: Int, start: Int, end: Int, pressures: (F64, F64) = (0.0, 0.0) }
+
+pub fn Stretch.low(self) -> Int { min(@start, @end) }
+pub fn Stretch.high(self) -> Int { max(@start, @end) }
+
+// A stretch has the same number as its link in `traffic`.
+pub type Circuit {
+  pub readonly channels: List<Channel>,
+  pub readonly stretches: List<Stretch>,
+  pub readonly traffic: Traffic,
+}
+  claim @stretches.size == @traffic.links.size
+
+pub fn Circuit.new(strokes: [Stroke]) -> Circuit {
+  if strokes.is_empty() {
+    return Circuit { channels: [], stretches: [], traffic: Traffic([], home) }
+  }
+
+  laid = Plumbing(strokes)
+  var stretches = cut_at_junctions(laid.channels)
+  pipes = stretches.map(stretch => pipe_of(stretch, laid.channels[stretch.channel]))
+  levels = pressures(pipes, laid.junction_count)
+  rank = ranks(pipes, levels)
+  for i, pipe in pipes {
+    stretches[i].pressures = (levels[pipe.a], levels[pipe.b])
+    if rank[pipe.a] < rank[pipe.b] { stretches[i] = stretches[i].reversed() }
+  }
+
+  links = pipes.map(pipe => link_of(pipe, levels, rank))
+  Circuit { channels: laid.channels, stretches, traffic: Traffic(links, rank[plumbing.cannon]) }
+}
+
+pub fn Circuit.is_blank(self) -> Bool { @stretches.is_empty() }
+
+pub fn Circuit.flow(self, stretch: Int) -> Int { @traffic.links[stretch].flow }
+
+// The flow in the busiest stretch of each vessel, in the order that they were drawn.
+pub fn Circuit.vessel_flows(self) -> List<Int> {
+  var busiest = Map<Int, Int>()
+  for i, stretch in @stretches {
+    if @channels[stretch.channel].kind is :vessel(_) {
+      busiest[stretch.channel] = max(busiest.get(stretch.channel) else 0, @flow(i))
+    }
+  }
+
+  busiest.values()
+}
+
+fn Stretch.reversed(self) -> Stretch {
+  Stretch { channel: @channel, start: @end, end: @start, pressures: (@pressures.1, @pressures.0) }
+}
+
+fn cut_at_junctions(channels: [Channel]) -> List<Stretch> {
+  var stretches = List<Stretch>()
+  for number, channel in channels {
+    cuts = channel.junctions.keys().sorted()
+    for i in 1..cuts.size {
+      stretches.push(Stretch { channel: number, start: cuts[i - 1], end: cuts[i] })
+    }
+  }
+
+  stretches
+}
+
+fn pipe_of(stretch: Stretch, channel: Channel) -> Pipe {
+  (a, b) = (channel.junctions[stretch.start], channel.junctions[stretch.end])
+  if channel.kind is not :vessel(_) { return Pipe { a, b, conductance: open_road } }
+
+  resistance = channel.widths[stretch.low()..stretch.high()].sum(resistance_of)
+  segments = F64(channel.points.size - 1)
+  Pipe { a, b, conductance: segments / (segments + entrance) / resistance }
+}
+
+// By Poiseuille's law, twice the width carries sixteen times as much. The constant is a kindness to
+// hairlines, which would otherwise never see a cell.
+fn resistance_of(width: F64) -> F64 { 1.0 / (width.powi(4) + 600.0) }
+
+// The solver's floats only set the proportions. Traffic turns them into flows that add up exactly.
+fn link_of(pipe: Pipe, levels: [F64], rank: [Int]) -> Link {
+  current = (levels[pipe.a] - levels[pipe.b]).abs() * pipe.conductance
+  Link {
+    from: max(rank[pipe.a], rank[pipe.b]),
+    to: min(rank[pipe.a], rank[pipe.b]),
+    pull: (current * 1e6).to_int_clamped(1, 10_000_000_000_000),
+  }
+}

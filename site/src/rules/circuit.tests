@@ -1,0 +1,60 @@
+import ./samples { Doodle, line, strokes_of }
+import ./traffic { whole_flow }
+
+fn percents(strokes: [Stroke]) -> List<Int> {
+  Circuit(strokes).vessel_flows().map(flow => (flow + 500) / 1000)
+}
+
+test "a lone vessel carries everything, however fine it is" {
+  expect Circuit([line(100, 200, 400, 200, width: each(2.2, 28.0))]).vessel_flows() == [whole_flow]
+}
+
+test "vessels of one length share by the fourth power of their widths" {
+  // They conduct 5^4 + 600 = 1,225 and 10^4 + 600 = 10,600.
+  expect percents([line(100, 200, 400, 200, width: 5.0), line(100, 300, 400, 300, width: 10.0)])
+    == [10, 90]
+}
+
+test "the shorter of two vessels gets more" {
+  // With the entrance, they're 64 and 32 segments long.
+  expect percents([line(100, 200, 401, 200), line(100, 300, 209, 300)]) == [33, 67]
+}
+
+test "a fat branch starves the trunk below it, and floods the trunk above" {
+  circuit = Circuit([line(100, 200, 400, 200), line(190, 200, 190, 400, width: 28.0)])
+  trunk = circuit.channels.find_where(it => it.kind is :vessel(_)) else panic("there's a vessel")
+  above = circuit.stretches.find_where(it => it.channel == trunk) else panic("it has a stretch")
+  expect circuit.flow(above) == whole_flow and circuit.flow(above + 1) < whole_flow / 100
+}
+
+test "on any poster, each stretch carries what its pressures drive through it" (
+  doodles: List<Doodle>,
+) {
+  circuit = Circuit(strokes_of(doodles))
+  currents = circuit.stretches.map(it => {
+    (it.pressures.0 - it.pressures.1) * pipe_of(it, circuit.channels[it.channel]).conductance
+  })
+
+  var total = 0.0
+  for i, stretch in circuit.stretches {
+    if circuit.channels[stretch.channel].kind is :flight { total += currents[i] }
+  }
+
+  for i, current in currents {
+    expect (F64(circuit.flow(i)) / F64(whole_flow)).is_near(current / total, 0.001)
+  }
+}
+
+test "there's no way from the cannon to a vein but through a drawn vessel" (doodles: List<Doodle>) {
+  circuit = Circuit(strokes_of(doodles))
+  kinds = circuit.stretches.map(it => circuit.channels[it.channel].kind)
+  for i, link in circuit.traffic.links {
+    expect (link.from == circuit.traffic.cannon) == (kinds[i] is :flight)
+    if kinds[i] is not :flight { continue }
+
+    expect link.to != home
+    for j, next in circuit.traffic.links {
+      if next.from == link.to { expect kinds[j] is :vessel(_) }
+    }
+  }
+}
