@@ -1,0 +1,171 @@
+// One red cell, and its commute.
+import ./circuit { Circuit }
+import ./point { Point, along }
+import ./traffic { home, whole_flow }
+import ./usher { Usher }
+
+pub type Stage = right_heart | lungs | left_heart | drawing
+
+// The order of a round trip. A cell stays in its stage, or goes on to the very next one.
+pub spec fn is_in_order(before: Stage, after: Stage) -> Bool {
+  before == after or match before {
+    :right_heart => after == :lungs
+    :lungs => after == :left_heart
+    :left_heart => after == :drawing
+    :drawing => after == :right_heart
+  }
+}
+
+// The aisle leads from the seats to the heart, and the barrel is the left ventricle's way out.
+pub table Room    | stage: Stage | seconds: F64 {
+  aisle           | :right_heart | 0.9
+  right_atrium    | :right_heart | 0.9
+  right_ventricle | :right_heart | 0.5
+  tent            | :lungs       | 1.4
+  left_atrium     | :left_heart  | 0.3
+  left_ventricle  | :left_heart  | 0.25
+  barrel          | :left_heart  | 0.2
+}
+
+const parachute_seconds = 1.6
+
+// `position` counts a channel's points, so it means the same when new junctions cut the channel up.
+pub data Road { stretch: Int, channel: Int, position: F64 }
+
+// A progress goes from 0 to 1.
+pub type Place =
+  | seat
+  | inside(room: Room, progress: F64)
+  | road(Road)
+  | parachute(from: Point, progress: F64)
+
+pub fn Place.stage(self) -> Stage {
+  match self {
+    :seat => :right_heart
+    :inside(room, _) => room.stage
+    :road(_) | :parachute(_, _) => :drawing
+  }
+}
+
+pub type Cell { pub readonly place: Place = :seat, pub readonly trips: Int = 0 }
+
+pub fn Cell.new() -> Cell { Cell {} }
+
+pub fn Cell.advance(edit self, circuit: Circuit, edit usher: Usher, seconds: F64) {
+  claim is_in_order((old @place).stage(), @place.stage())
+  claim keeps_to_the_roads(old @place, @place, circuit)
+
+  match copy @place {
+    :seat => if usher.admits() { @place = :inside(:aisle, 0.0) }
+    :inside(room, progress) if progress < 1.0 =>
+      @place = :inside(room, min(progress + seconds / room.seconds, 1.0))
+    :inside(room, _) => if place_after(room, circuit, edit usher) is some(next) { @place = next }
+    :parachute(from, progress) if progress < 1.0 =>
+      @place = :parachute(from, min(progress + seconds / parachute_seconds, 1.0))
+    :parachute(_, _) => @place = :seat
+    :road(road) if not road.is_at_end(circuit) => @place = :road(road.further(circuit, seconds))
+    :road(road) => {
+      junction = circuit.traffic.links[road.stretch].to
+      if junction == home {
+        @place = :inside(:right_atrium, 0.0)
+        @trips += 1
+      } else {
+        @place = :road(road_from(junction, circuit, edit usher))
+      }
+    }
+  }
+}
+
+// A cell gets on at the cannon and off at home, and leaves each junction that it enters.
+pub spec fn keeps_to_the_roads(before: Place, after: Place, circuit: Circuit) -> Bool {
+  links = circuit.traffic.links
+  match (before, after) {
+    (:road(a), :road(b)) => a.stretch == b.stretch or links[a.stretch].to == links[b.stretch].from
+    (:road(a), _) => links[a.stretch].to == home
+    (_, :road(b)) => links[b.stretch].from == circuit.traffic.cannon
+    else => true
+  }
+}
+
+// This is none if the cell has to wait.
+fn place_after(room: Room, circuit: Circuit, edit usher: Usher) -> Place? {
+  next: Room = match room {
+    :aisle => :right_atrium
+    :right_atrium => :right_ventricle
+    :right_ventricle => :tent
+    :tent => :left_atrium
+    :left_atrium => :left_ventricle
+    :left_ventricle | :barrel if circuit.is_blank() => return none
+    :left_ventricle => if usher.fires() { :barrel } else { return none }
+    :barrel => return :road(road_from(circuit.traffic.cannon, circuit, edit usher))
+  }
+
+  :inside(next, 0.0)
+}
+
+fn road_from(junction: Int, circuit: Circuit, edit usher: Usher) -> Road {
+  stretch = usher.direct(circuit.traffic.links, junction)
+  chosen = circuit.stretches[stretch]
+  Road { stretch, channel: chosen.channel, position: F64(chosen.start) }
+}
+
+// After the poster changes, a cell carries on from where it was, or bails out if its road has gone.
+pub fn Cell.reroute(edit self, before: Circuit, after: Circuit) {
+  claim @place.stage() == (old @place).stage()
+  claim is_carried_over(old @place, @place, after)
+
+  :road(road) = copy @place else return
+  @place = match after.stretches.find_where(
+    stretch => stretch.covers(road.channel, road.position)
+  ) {
+    some(stretch) => :road(Road { ..road, stretch })
+    none => :parachute(road.point(before), 0.0)
+  }
+}
+
+// Nobody is left on a road that has gone, and nobody else is moved.
+pub spec fn is_carried_over(before: Place, after: Place, circuit: Circuit) -> Bool {
+  match (before, after) {
+    (:road(a), :road(b)) => b.channel == a.channel
+      and identical(b.position, a.position)
+      and circuit.stretches[b.stretch].covers(b.channel, b.position)
+    (:road(a), :parachute(_, _)) =>
+      not circuit.stretches.any(it => it.covers(a.channel, a.position))
+    else => identical(before, after)
+  }
+}
+
+pub fn Road.point(self, circuit: Circuit) -> Point {
+  points = circuit.channels[@channel].points
+  along(points, @position / F64(points.size - 1))
+}
+
+fn Road.is_at_end(self, circuit: Circuit) -> Bool {
+  @position == F64(circuit.stretches[@stretch].end)
+}
+
+fn Road.further(self, circuit: Circuit, seconds: F64) -> Road {
+  segments_a_second = match circuit.channels[@channel].kind {
+    :flight => 38.0
+    :vessel(_) => 13.0 + 17.0 * (F64(circuit.flow(@stretch)) / F64(whole_flow)).cbrt()
+    :vein => 55.0
+  }
+
+  step = segments_a_second * seconds
+  end = F64(circuit.stretches[@stretch].end)
+  Road { ..self, position: end.clamp(@position - step, @position + step) }
+}
+
+// From 0 to 1. A cell loads up in a tent, and spends its load as the pressure falls along a vessel.
+pub fn Cell.oxygen(self, circuit: Circuit) -> F64 {
+  match @place {
+    :inside(:tent, progress) => ((progress - 0.4) * 5.0).clamp(0.0, 1.0)
+    :inside(room, _) if room.stage == :left_heart => 1.0
+    :road(road) => {
+      stretch = circuit.stretches[road.stretch]
+      (high, low) = stretch.pressures
+      high + (low - high) * (road.position - F64(stretch.start)) / F64(stretch.end - stretch.start)
+    }
+    else => 0.0
+  }
+}

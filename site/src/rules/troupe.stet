@@ -1,0 +1,71 @@
+// The whole company of cells. Nobody joins it and nobody leaves.
+import ./cell { Cell, Stage, is_carried_over, is_in_order, keeps_to_the_roads }
+import ./circuit { Circuit }
+import ./usher { Usher }
+
+pub const troupe_size = 200
+
+// While the poster is blank, this many go ahead and wait by the cannon for the first stroke.
+const opening_act = 24
+
+pub type Troupe { pub readonly cells: List<Cell>, usher: Usher }
+  claim @cells.size == troupe_size
+
+// A cell has passed the middle of this segment of a stretch's channel.
+pub data Footprint { stretch: Int, segment: Int }
+
+pub fn Troupe.new() -> Troupe {
+  Troupe { cells: List.filled(troupe_size, Cell()), usher: Usher() }
+}
+
+// How long the show has been running, in milliseconds.
+pub fn Troupe.clock(self) -> Int { @usher.clock }
+
+pub fn Troupe.count_in(self, stage: Stage) -> Int {
+  @cells.count(cell => cell.place.stage() == stage)
+}
+
+pub proof fn everyone_is_counted(troupe: Troupe) {
+  claim troupe.count_in(:right_heart)
+      + troupe.count_in(:lungs)
+      + troupe.count_in(:left_heart)
+      + troupe.count_in(:drawing)
+    == troupe_size
+}
+
+pub fn Troupe.advance(edit self, circuit: Circuit, milliseconds: Int) -> List<Footprint> {
+  claim every i, cell in old @cells { is_in_order(cell.place.stage(), @cells[i].place.stage()) }
+  claim every i, cell in old @cells { keeps_to_the_roads(cell.place, @cells[i].place, circuit) }
+
+  standing = @cells.count(cell => cell.place is not :seat)
+  @usher.tick(milliseconds, circuit.is_blank() and standing >= opening_act)
+
+  var footprints = List<Footprint>()
+  for i in 0..troupe_size {
+    invariant every j in i..troupe_size { identical(@cells[j], (old @cells)[j]) }
+    invariant every j in 0..i {
+      keeps_to_the_roads((old @cells)[j].place, @cells[j].place, circuit)
+    }
+
+    before = copy @cells[i].place
+    @cells[i].advance(circuit, edit @usher, F64(milliseconds) / 1000.0)
+    if before is :road(from) and @cells[i].place is :road(to) and from.stretch == to.stretch {
+      track(edit footprints, to.stretch, from.position, to.position)
+    }
+  }
+
+  footprints
+}
+
+fn track(edit footprints: List<Footprint>, stretch: Int, from: F64, to: F64) {
+  (a, b) = (from.round().to_int_clamped(), to.round().to_int_clamped())
+  for segment in min(a, b)..max(a, b) { footprints.push(Footprint { stretch, segment }) }
+}
+
+pub fn Troupe.reroute(edit self, before: Circuit, after: Circuit) {
+  claim every i, cell in old @cells { @cells[i].place.stage() == cell.place.stage() }
+  claim every i, cell in old @cells { is_carried_over(cell.place, @cells[i].place, after) }
+
+  @usher.forget_links()
+  for edit cell in @cells { cell.reroute(before, after) }
+}

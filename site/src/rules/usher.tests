@@ -1,0 +1,24 @@
+test "cells are dealt out in proportion to the flows, and none to a dry exit" {
+  links = [700, 0, 290, 10].map(flow => Link { from: 1, to: 0, pull: 1, flow })
+  var usher = Usher(), dealt = [0; 4]
+  for _ in 0..100 { dealt[usher.direct(links, 1)] += 1 }
+  expect dealt == [70, 0, 29, 1]
+}
+
+test "a cell at a dry junction still gets out" {
+  var usher = Usher()
+  expect usher.direct(
+    [Link { from: 2, to: 0, pull: 1, flow: 9 }, Link { from: 1, to: 0, pull: 1 }],
+    1,
+  ) == 1
+}
+
+test "the cannon fires only while the heart squeezes" {
+  var usher = Usher()
+  usher.tick(100, false)
+  expect usher.fires()
+  usher.tick(400, false)
+  expect not usher.fires()
+  usher.tick(400, false)
+  expect usher.fires()
+}
