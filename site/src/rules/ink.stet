@@ -1,0 +1,97 @@
+// The color on the paper. Cells lay it down, and it fades to whatever their traffic can keep up.
+import ./circuit { Circuit }
+import ./traffic { whole_flow }
+import ./troupe { Footprint }
+
+pub const full_tone = 1000
+
+// How much one passing cell adds.
+const load = 110
+
+// A tone that's too deep for its traffic loses one for each this many milliseconds.
+const fading_time = 4
+
+pub type Ink {
+  // The tone of each segment of each channel. Flights and veins have none.
+  pub readonly tones: List<List<Int>>,
+  // The deepest tone that each stretch's traffic keeps up.
+  limits: List<Int>,
+}
+
+// Bare paper.
+pub fn Ink.new(circuit: Circuit) -> Ink {
+  Ink {
+    tones: circuit.channels.map(channel => List.filled(max(channel.widths.size - 1, 0), 0)),
+    limits: List.filled_by(circuit.stretches.size, stretch => limit_of(circuit, stretch)),
+  }
+}
+
+// The color that a poster comes to, if it's left alone.
+pub fn Ink.settled(circuit: Circuit) -> Ink {
+  var ink = Ink(circuit)
+  for i, stretch in circuit.stretches {
+    if ink.limits[i] > 0 {
+      ink.tones[stretch.channel][stretch.low()..stretch.high()].fill(ink.limits[i])
+    }
+  }
+
+  ink
+}
+
+// The same color, on a poster that has gained some channels.
+pub fn Ink.extended_to(self, circuit: Circuit) -> Ink {
+  var ink = Ink(circuit)
+  for channel, tones in @tones { ink.tones[channel] = tones }
+  ink
+}
+
+// Tone grows with the logarithm of the flow, as the eye expects. A fine vessel needs less to blush.
+fn limit_of(circuit: Circuit, number: Int) -> Int {
+  stretch = circuit.stretches[number]
+  widths = circuit.channels[stretch.channel].widths
+  if widths.is_empty() { return 0 }
+
+  trickle = 25.0 * widths[stretch.low()..stretch.high()].sum() / F64(stretch.high() - stretch.low())
+  depth = (F64(circuit.flow(number)) / trickle).powi(2).log1p()
+  deepest = (F64(whole_flow) / trickle).powi(2).log1p()
+  (F64(full_tone) * depth / deepest).round().to_int_clamped(0, full_tone)
+}
+
+// Lets some time pass, in which cells left these footprints. It returns whether anything changed.
+pub fn Ink.advance(
+  edit self,
+  circuit: Circuit,
+  footprints: [Footprint],
+  milliseconds: Int,
+) -> Bool {
+  has_faded = @fade(circuit, milliseconds.ceil_div(fading_time))
+  @deepen(circuit, footprints) or has_faded
+}
+
+fn Ink.deepen(edit self, circuit: Circuit, footprints: [Footprint]) -> Bool {
+  var has_changed = false
+  for footprint in footprints {
+    limit = @limits[footprint.stretch]
+    channel = circuit.stretches[footprint.stretch].channel
+    if limit == 0 or @tones[channel][footprint.segment] >= limit { continue }
+    @tones[channel][footprint.segment] = min(@tones[channel][footprint.segment] + load, limit)
+    has_changed = true
+  }
+
+  has_changed
+}
+
+fn Ink.fade(edit self, circuit: Circuit, amount: Int) -> Bool {
+  var has_changed = false
+  for i, stretch in circuit.stretches {
+    if @tones[stretch.channel].is_empty() { continue }
+    for segment in stretch.low()..stretch.high() {
+      tone = @tones[stretch.channel][segment]
+      if tone <= @limits[i] { continue }
+      @tones[stretch.channel][segment] = max(tone - amount, @limits[i])
+      has_changed = true
+    }
+  }
+
+  has_changed
+}

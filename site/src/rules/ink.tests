@@ -1,0 +1,37 @@
+import ./samples { line }
+import ./troupe { Troupe }
+
+const lane = line(100, 200, 400, 200, width: 6.0)
+const shortcut = line(800, 300, 900, 300, width: 28.0)
+
+// The two great veins come first, and then the lane's flight and vein.
+const lane_channel = 4
+
+fn run(edit ink: Ink, circuit: Circuit, seconds: Int) {
+  var troupe = Troupe()
+  for _ in 0..seconds * 10 { _ = ink.advance(circuit, troupe.advance(circuit, 100), 100) }
+}
+
+test "there's no color until a cell brings it" {
+  circuit = Circuit([lane])
+  var ink = Ink(circuit)
+  expect not ink.advance(circuit, [], 60_000)
+  expect ink.advance(circuit, [Footprint { stretch: circuit.stretches.size - 1, segment: 7 }], 16)
+  expect ink.tones[lane_channel][7] == 110 and ink.tones.sum(it => it.sum()) == 110
+}
+
+test "the troupe inks a lone vessel fully, from end to end" {
+  circuit = Circuit([lane])
+  var ink = Ink(circuit)
+  run(edit ink, circuit, 15)
+  expect ink.tones[lane_channel] == List.filled(lane.dabs.size - 1, full_tone)
+}
+
+test "a fat shortcut drains a vessel that it doesn't even touch" {
+  circuit = Circuit([lane, shortcut])
+  var ink = Ink.settled(Circuit([lane])).extended_to(circuit)
+  expect ink.tones[lane_channel].all(tone => tone == full_tone)
+  run(edit ink, circuit, 15)
+  expect ink.tones[lane_channel].all(tone => tone < 100)
+  expect ink == Ink.settled(circuit)
+}
