@@ -128,6 +128,7 @@ pub spec fn is_carried_over(before: Place, after: Place, circuit: Circuit) -> Bo
   match (before, after) {
     (:road(a), :road(b)) => b.channel == a.channel
       and identical(b.position, a.position)
+      and 0 <= b.stretch < circuit.stretches.size
       and circuit.stretches[b.stretch].covers(b.channel, b.position)
     (:road(a), :parachute(_, _)) =>
       not circuit.stretches.any(it => it.covers(a.channel, a.position))

@@ -1,0 +1,37 @@
+// The poster and the troupe together. The page can change them only through these two methods.
+import ./cell { is_carried_over, is_in_order }
+import ./poster { Change, Poster }
+import ./stroke { Stroke }
+import ./troupe { Troupe }
+
+pub type Circus {
+  pub readonly poster: Poster,
+  pub readonly troupe: Troupe,
+  // This goes up whenever the vessels or their color change, so the page knows when to repaint.
+  pub readonly edition: Int = 0,
+}
+
+pub fn Circus.new(strokes: [Stroke]) -> Circus {
+  Circus { poster: Poster(strokes), troupe: Troupe() }
+}
+
+pub fn Circus.apply(edit self, change: Change) {
+  claim every i, cell in old @troupe.cells { @troupe.cells[i].place.stage() == cell.place.stage() }
+  claim every i, cell in old @troupe.cells {
+    is_carried_over(cell.place, @troupe.cells[i].place, @poster.circuit)
+  }
+
+  before = copy @poster.circuit
+  @poster.apply(change)
+  @troupe.reroute(before, @poster.circuit)
+  @edition += 1
+}
+
+pub fn Circus.advance(edit self, milliseconds: Int) {
+  claim every i, cell in old @troupe.cells {
+    is_in_order(cell.place.stage(), @troupe.cells[i].place.stage())
+  }
+
+  footprints = @troupe.advance(@poster.circuit, milliseconds)
+  if @poster.advance(footprints, milliseconds) { @edition += 1 }
+}

@@ -1,0 +1,42 @@
+import ./samples { Doodle, line, strokes_of }
+
+type Step = draw(Doodle) | clear | undo | redo | watch
+
+fn looks_the_same(a: Poster, b: Poster) -> Bool {
+  a.strokes == b.strokes and a.circuit == b.circuit and a.ink == b.ink
+}
+
+test "Undo and Redo match two stacks of whole posters, while the cells run" (steps: [Step; 14]) {
+  var circus = Circus([])
+  var past = List<Poster>(), future = List<Poster>()
+  for step in steps {
+    before = copy circus.poster
+    match step {
+      :watch => for _ in 0..15 { circus.advance(300) }
+      :draw(_) | :clear => {
+        circus.apply(if step is :draw(doodle) { :draw(strokes_of([doodle])) } else { :clear })
+        past.push(before)
+        future.clear()
+      }
+      :undo => {
+        circus.apply(:undo)
+        if not past.is_empty() { future.push(before) }
+        expect looks_the_same(circus.poster, past.pop() else before)
+      }
+      :redo => {
+        circus.apply(:redo)
+        if not future.is_empty() { past.push(before) }
+        expect looks_the_same(circus.poster, future.pop() else before)
+      }
+    }
+  }
+}
+
+test "a reopened poster is undone a stroke at a time, to the color that it had settled at" {
+  lane = line(100, 200, 400, 200)
+  var circus = Circus([lane, line(800, 300, 900, 300, width: 28.0)])
+  circus.apply(:undo)
+  expect looks_the_same(circus.poster, Poster([lane]))
+  circus.apply(:undo)
+  expect circus.poster.circuit.is_blank() and not circus.poster.can_undo()
+}
