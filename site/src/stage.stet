@@ -3,6 +3,8 @@ import browser
 import ./paint/backdrop
 import ./paint/pen { Pen }
 import ./rules/paper
+import ./show
+import ./paint/cells { paint_performance }
 
 const most_pixels = 2400
 
@@ -51,6 +53,16 @@ pub view Stage() {
           element,
           () => "",
           pen => backdrop.paint_trim(pen, "200 red cells ★ one heart ★ no intermission"),
+        )
+      }
+    ></canvas>
+    <canvas
+      class="troupe"
+      on.mount={
+        await keep_painted(
+          element,
+          () => "{show.circus.troupe.clock()}",
+          pen => paint_performance(pen, show.circus),
         )
       }
     ></canvas>

@@ -1,0 +1,75 @@
+// Where each cell is on the poster, including its way through the heart and the tents.
+import math { pi, tau }
+import ./cell { Place, Room }
+import ./circuit { Circuit }
+import ./paper { ring_center }
+import ./point { Point, along }
+import ./troupe { troupe_size }
+
+// Routes are measured from the ring's center. The heart faces us, so its right is on our left.
+pub const vena_cava = route([(0, 172), (-4, 140), (-58, 112), (-100, 70), (-100, 32), (-46, 32)])
+pub const right_ventricle = route([(-46, 32), (-42, 58), (-24, 96), (-12, 68), (-13, 26)])
+
+pub const lungs = [
+  route([
+    (-13, 26), (-16, -18), (-36, -52), (-76, -54), (-78, -16), (-40, -12), (30, -8), (46, 32),
+  ]),
+  route([(-13, 26), (-16, -18), (10, -50), (76, -54), (78, -16), (70, -2), (58, 12), (46, 32)]),
+]
+
+pub const left_atrium = route([(46, 32), (54, 40), (38, 56)])
+pub const left_ventricle = route([(38, 56), (36, 72), (24, 80)])
+pub const barrel = route([(24, 80), (12, 60), (12, 20), (0, -10), (0, -112)])
+
+// A line through these corners, with the corners rounded off.
+fn route(corners: [(F64, F64)]) -> List<Point> {
+  rounded(rounded(corners.map(((x, y)) => Point(x, y))))
+}
+
+fn rounded(line: [Point]) -> List<Point> {
+  var points: List<Point> = [line[0]]
+  for i in 1..line.size {
+    for fraction in [0.25, 0.75] { points.push(line[i - 1].toward(line[i], fraction)) }
+  }
+
+  points + [line[line.size - 1]]
+}
+
+pub fn location(number: Int, place: Place, circuit: Circuit) -> Point {
+  match place {
+    :seat => ring_center + in_aisle(number, 0)
+    :inside(room, progress) => ring_center + in_room(number, room, progress)
+    :road(road) => road.point(circuit)
+    :parachute(from, progress) => {
+      from.toward(ring_center + in_aisle(number, 0), progress)
+        + Point(0, -70) * (pi * progress).sin()
+    }
+  }
+}
+
+fn in_room(number: Int, room: Room, progress: F64) -> Point {
+  match room {
+    :aisle => in_aisle(number, progress)
+    :right_atrium => along(vena_cava, progress) + elbow_room(number) * progress.powi(6)
+    :right_ventricle =>
+      along(right_ventricle, progress) + elbow_room(number) * (1.0 - progress.powi(3))
+    :tent => along(lungs[number % 2], progress)
+    :left_atrium => along(left_atrium, progress) + elbow_room(number) * progress.sqrt()
+    :left_ventricle => along(left_ventricle, progress) + elbow_room(number)
+    :barrel => along(barrel, progress) + elbow_room(number) * (1.0 - progress).powi(4)
+  }
+}
+
+// In a chamber the cells spread out like the seeds of a sunflower.
+fn elbow_room(number: Int) -> Point {
+  Point.polar(2.6 * F64(number % 24).sqrt(), F64(number) * 2.4)
+}
+
+// Each cell has its own seat in one of two rows, and the aisle goes from there to the gate.
+fn in_aisle(number: Int, progress: F64) -> Point {
+  side = if number % 2 == 0 { 1.0 } else { -1.0 }
+  row = if number / 2 % 2 == 0 { 148.0 } else { 160.0 }
+  turn = 0.06 + (pi - 0.06) * F64(number / 2) / F64(troupe_size / 2)
+  radius = row + (paper.ring_radius - row) * progress.powi(8)
+  Point.polar(radius, tau / 4.0 + side * turn * (1.0 - progress))
+}
