@@ -1,5 +1,5 @@
 // What the page tests do to the poster, and read from it, all in the poster's own units.
-import test_tabs { BrowserTab, TestColor, css, open_tab }
+import test_tabs { BrowserTab, TestColor, css, open_tab, wait }
 
 pub fn open_circus() -> BrowserTab {
   tab = open_tab("/")
@@ -12,4 +12,25 @@ pub fn scale_of(tab: BrowserTab) -> F64 { tab.bounding_box(css(".poster")).width
 pub fn color_on(tab: BrowserTab, layer: Str, x: F64, y: F64) -> TestColor {
   scale = scale_of(tab)
   tab.color_at(css("canvas.{layer}"), x * scale, y * scale)
+}
+
+pub const crimson = TestColor { r: 204, g: 24, b: 46, a: 255 }
+pub const uninked = TestColor { r: 250, g: 240, b: 216, a: 255 }
+
+pub fn point_to(tab: BrowserTab, x: F64, y: F64) {
+  scale = scale_of(tab)
+  tab.point_at(css(".poster"), x * scale, y * scale)
+}
+
+// Draws a level line from left to right, in this much time.
+pub fn draw(tab: BrowserTab, x: F64, y: F64, length: F64, time: Duration) {
+  point_to(tab, x, y)
+  tab.pointer_down()
+  wait(time)
+  point_to(tab, x + length, y)
+  tab.pointer_up()
+}
+
+pub fn vessel_count(tab: BrowserTab) -> Int? {
+  tab.name_of(css(".poster")).words().list().filter_map(word => word.to_int()).first()
 }

@@ -1,11 +1,16 @@
 // The state of the show, and the clock that drives it.
 import ./rules/circus { Circus }
+import ./rules/stroke { Stroke }
 
 // These are in milliseconds. A hidden tab gets no frames, so a long gap counts as a short one.
 const longest_gap = 250.0
 const longest_step = 20
 
 pub var circus = Circus([])
+
+pub live vessel_count = @circus.poster.strokes.size
+
+pub fn draw(strokes: [Stroke]) { @circus.apply(:draw(strokes)) }
 
 task perform {
   var last_frame = await Window.next_frame()

@@ -4,20 +4,43 @@ import ./paint/backdrop
 import ./paint/pen { Pen }
 import ./rules/paper
 import ./show
+import ./hand
+import ./paint/vessels { paint_draft, paint_drawing }
 import ./paint/cells { paint_performance }
 
 const most_pixels = 2400
 
-// Keeps a canvas sharp at any size, and repaints it whenever `version` gives a new answer.
-fn keep_painted(canvas: HTMLCanvasElement, version: fn() -> Text, paint: fn(Pen)) {
+// From the bottom up.
+type Layer = paper | drawing | trim | troupe
+
+fn paint(pen: Pen, layer: Layer) {
+  match layer {
+    :paper => backdrop.paint_paper(pen)
+    :drawing => paint_drawing(pen, show.circus.poster)
+    :trim => backdrop.paint_trim(pen, "200 red cells ★ one heart ★ no intermission")
+    :troupe => paint_live(pen)
+  }
+}
+
+// This changes whenever the layer would look different.
+fn version_of(layer: Layer) -> Text {
+  match layer {
+    :paper | :trim => ""
+    :drawing => "{show.circus.edition}"
+    :troupe => "{show.circus.troupe.clock()}"
+  }
+}
+
+// Keeps a canvas up to date, and sharp at any size.
+fn keep_painted(canvas: HTMLCanvasElement, layer: Layer) {
   pen = canvas.get_context("2d") else return
   var painted: (Int, Text)? = none
   loop {
     pixels = (F64(canvas.client_width) * window.device_pixel_ratio).to_int_clamped(4, most_pixels)
-    wanted = (pixels, version())
+    wanted = (pixels, version_of(layer))
     if painted != wanted {
       wipe(pen, pixels)
-      paint(pen)
+      paint(pen, layer)
       painted = wanted
     }
 
@@ -40,31 +63,23 @@ fn wipe(pen: Pen, pixels: Int) {
   pen.line_join = :round
 }
 
+fn paint_live(pen: Pen) {
+  if hand.draft is some(stroke) { paint_draft(pen, stroke) }
+  paint_performance(pen, show.circus)
+}
+
 pub view Stage() {
-  <div class="poster" role="img" aria-label="A circus poster">
-    <canvas
-      class="paper"
-      on.mount={await keep_painted(element, () => "", pen => backdrop.paint_paper(pen))}
-    ></canvas>
-    <canvas
-      class="trim"
-      on.mount={
-        await keep_painted(
-          element,
-          () => "",
-          pen => backdrop.paint_trim(pen, "200 red cells ★ one heart ★ no intermission"),
-        )
-      }
-    ></canvas>
-    <canvas
-      class="troupe"
-      on.mount={
-        await keep_painted(
-          element,
-          () => "{show.circus.troupe.clock()}",
-          pen => paint_performance(pen, show.circus),
-        )
-      }
-    ></canvas>
+  <div
+    class="poster"
+    role="img"
+    aria-label="A circus poster with {show.vessel_count.with_noun("vessel", "vessels")}"
+    on.pointerdown={hand.press(event)}
+    on.pointermove={hand.move(event)}
+    on.pointerup={hand.lift(event)}
+    on.pointercancel={hand.interrupt(event)}
+  >
+    for layer in Layer.all {
+      <canvas class={layer.name} on.mount={await keep_painted(element, layer)}></canvas>
+    }
   </div>
 }

@@ -1,0 +1,54 @@
+import test_tabs { css, wait }
+import ./gestures { color_on, crimson, draw, open_circus, point_to, uninked, vessel_count }
+
+with test_tabs
+
+test "a stroke becomes an empty vessel, which the cells then color" {
+  tab = open_circus()
+  draw(tab, 100, 300, 300, 1s)
+  wait(400ms)
+  expect vessel_count(tab) == 1 and color_on(tab, "drawing", 250, 300) == uninked
+  expect color_on(tab, "drawing", 250, 322).a == 0
+  wait(8s)
+  expect color_on(tab, "drawing", 250, 300) == crimson
+  expect color_on(tab, "drawing", 250, 322).a == 255
+}
+
+test "a slow stroke is wide, and a quick one is fine" {
+  tab = open_circus()
+  draw(tab, 100, 300, 120, 2s)
+  draw(tab, 100, 500, 120, 50ms)
+  wait(400ms)
+  expect color_on(tab, "drawing", 160, 310) == uninked
+  expect color_on(tab, "drawing", 160, 500).a > 0 and color_on(tab, "drawing", 160, 505).a == 0
+}
+
+test "a stroke shows while it's drawn, and may be let go outside the poster" {
+  tab = open_circus()
+  point_to(tab, 900, 300)
+  tab.pointer_down()
+  wait(1s)
+  point_to(tab, 1215, 300)
+  wait(400ms)
+  expect vessel_count(tab) == 0 and color_on(tab, "troupe", 1000, 300) == uninked
+  tab.pointer_up()
+  expect vessel_count(tab) == 1
+}
+
+test "an interrupted touch draws nothing, and a second finger doesn't steal the brush" {
+  tab = open_circus()
+  poster = css(".poster")
+  tab.finger_down(poster, 80, 200)
+  tab.finger_move(poster, 200, 200)
+  tab.cancel_touch()
+  expect vessel_count(tab) == 0
+
+  tab.finger_down(poster, 80, 200)
+  tab.finger_down(poster, 80, 400, finger: 2)
+  tab.finger_move(poster, 200, 400, finger: 2)
+  tab.finger_up(finger: 2)
+  expect vessel_count(tab) == 0
+  tab.finger_move(poster, 200, 200)
+  tab.finger_up()
+  expect vessel_count(tab) == 1
+}
