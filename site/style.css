@@ -43,7 +43,43 @@ body {
   pointer-events: none;
 }
 
+.panel {
+  display: grid;
+  flex: none;
+  gap: 14px;
+  width: 290px;
+}
+
+.panel h2 {
+  display: flex;
+  align-items: center;
+  gap: 10px;
+  margin: 0 0 8px;
+  color: var(--gold);
+  font: bold 11px var(--font-heading);
+  letter-spacing: 0.12em;
+  text-transform: uppercase;
+}
+
+.panel h2::after { content: ""; flex: 1; border-top: 3px double rgb(238 179 60 / 0.35); }
+
+.buttons { display: flex; gap: 6px; }
+.buttons button { flex: auto; padding-inline: 8px; }
+
+.inks { display: flex; justify-content: space-between; padding: 2px 4px; }
+
+.inks button {
+  width: 32px;
+  height: 32px;
+  min-height: 0;
+  border: 2px solid rgb(248 237 211 / 0.6);
+  border-radius: 50%;
+}
+
+.inks [aria-pressed="true"] { box-shadow: 0 0 0 2px #170b10, 0 0 0 5px var(--cream); }
+
 @media (max-aspect-ratio: 1), (max-width: 640px) {
   .circus { flex-direction: column; justify-content: start; gap: 12px; padding: 8px; }
   .poster { width: 100%; }
+  .panel { width: 100%; padding: 0 6px 16px; grid-template-columns: repeat(auto-fit, minmax(280px, 1fr)); }
 }

@@ -1,8 +1,13 @@
+import ./panel
 import ./stage { Stage }
 
 view Page() {
   <main class="circus dark">
     <h1 class="sr-only">"The Great Circulating Circus"</h1>
     <Stage/>
+    <aside class="panel">
+      <section><h2>"Dip your brush"</h2><panel.Inks/></section>
+      <section><h2>"Or bring on an act"</h2><panel.Acts/></section>
+    </aside>
   </main>
 }

@@ -1,4 +1,5 @@
 // The state of the show, and the clock that drives it.
+import ./rules/acts { Act }
 import ./rules/circus { Circus }
 import ./rules/stroke { Stroke }
 
@@ -9,6 +10,7 @@ const longest_step = 20
 pub var circus = Circus([])
 
 pub live vessel_count = @circus.poster.strokes.size
+pub live acts_on_stage = Act.all.filter(act => act.is_among(@circus.poster.strokes))
 
 pub fn draw(strokes: [Stroke]) { @circus.apply(:draw(strokes)) }
 

@@ -4,6 +4,7 @@ import math { pi, tau }
 import ../rules/paper { ring_center, ring_radius }
 import ../rules/point { Point }
 import ../rules/routes
+import ../rules/troupe { troupe_size }
 import ../rules/usher { beat_length, squeeze_length }
 import ./pen { Pen, at, circle, cream, fill, gold, line, navy, outline, polygon, red, soot, star }
 
@@ -19,6 +20,7 @@ fn squeeze(clock: Int) -> F64 {
 // All that the cells pass in front of.
 pub fn paint_ring(pen: Pen, clock: Int) {
   at(pen, ring_center, () => {
+    paint_stands(pen)
     paint_floor(pen)
     at(pen, Point(0, 60), () => paint_heart(pen, squeeze(clock)))
     paint_passages(pen)
@@ -36,11 +38,19 @@ pub fn paint_props(pen: Pen, clock: Int) {
   at(pen, paper.muzzle, () => paint_smoke(pen, F64(clock % beat_length) / F64(beat_length)))
 }
 
-fn paint_floor(pen: Pen) {
+fn paint_stands(pen: Pen) {
   circle(pen, Point {}, ring_radius)
   fill(pen, "#f4d68f")
   outline(pen, navy, 10)
   outline(pen, vein_blue, 7)
+  pen.fill_style = "#c9953f"
+  for number in 0..troupe_size {
+    seat = routes.seat(number)
+    pen.fill_rect(seat.x - 2.0, seat.y - 2.0, 4, 4)
+  }
+}
+
+fn paint_floor(pen: Pen) {
   circle(pen, Point {}, 137)
   fill(pen, navy)
   outline(pen, soot, 10)

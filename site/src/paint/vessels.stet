@@ -8,14 +8,14 @@ import ../rules/stroke { Pigment, Stroke, gauge_of }
 import ./pen { Pen, line, outline, scatter }
 
 // At this tone a vessel is solid color. Deeper tones only spread further over the paper.
-const solid_tone = 330.0
+const solid_tone = 370.0
 
 pub data Vessel { pigment: Pigment, points: List<Point>, widths: List<F64>, tones: List<Int> }
 
 // Segments that look alike, and so can be painted as one line.
 data Run { pigment: Pigment, points: List<Point>, width: F64, tone: Int }
 
-table rgb_of(pigment: Pigment) -> (F64, F64, F64) {
+pub table rgb_of(pigment: Pigment) -> (F64, F64, F64) {
   :crimson => (204, 24, 46)
   :orange  => (226, 92, 16)
   :gold    => (236, 164, 10)
@@ -34,7 +34,7 @@ fn tint(pigment: Pigment, strength: F64) -> Text {
   "rgb({parts[0]} {parts[1]} {parts[2]})"
 }
 
-fn strength_of(tone: Int) -> F64 { min(F64(tone) / solid_tone, 1.0) }
+fn strength_of(tone: Int) -> F64 { min(F64(tone) / solid_tone, 1.0).pow(1.6) }
 
 // How far the color reaches past a vessel's wall.
 fn spread_of(width: F64, tone: Int) -> F64 {

@@ -34,6 +34,20 @@ pub fn arc(from: Point, aim: Point, to: Point, segments: Size) -> List<Point> {
   })
 }
 
+// A line through these corners, with the corners rounded off.
+pub fn curve(corners: [(F64, F64)]) -> List<Point> {
+  rounded(rounded(corners.map(((x, y)) => Point(x, y))))
+}
+
+fn rounded(line: [Point]) -> List<Point> {
+  var points: List<Point> = [line[0]]
+  for i in 1..line.size {
+    for fraction in [0.25, 0.75] { points.push(line[i - 1].toward(line[i], fraction)) }
+  }
+
+  points + [line[line.size - 1]]
+}
+
 expect along([Point(0, 0), Point(10, 0), Point(10, 20)], 0.75) == Point(10, 10)
 expect along([Point(0, 0), Point(10, 0)], 1.0) == Point(10, 0)
 expect arc(Point(0, 0), Point(4, 8), Point(8, 0), 2) == [Point(0, 0), Point(4, 4), Point(8, 0)]

@@ -3,49 +3,36 @@ import math { pi, tau }
 import ./cell { Place, Room }
 import ./circuit { Circuit }
 import ./paper { ring_center }
-import ./point { Point, along }
+import ./point { Point, along, curve }
 import ./troupe { troupe_size }
 
 // Routes are measured from the ring's center. The heart faces us, so its right is on our left.
-pub const vena_cava = route([(0, 172), (-4, 140), (-58, 112), (-100, 70), (-100, 32), (-46, 32)])
-pub const right_ventricle = route([(-46, 32), (-42, 58), (-24, 96), (-12, 68), (-13, 26)])
+pub const vena_cava = curve([(0, 172), (-4, 140), (-58, 112), (-100, 70), (-100, 32), (-46, 32)])
+pub const right_ventricle = curve([(-46, 32), (-42, 58), (-24, 96), (-12, 68), (-13, 26)])
 
 pub const lungs = [
-  route([
+  curve([
     (-13, 26), (-16, -18), (-36, -52), (-76, -54), (-78, -16), (-40, -12), (30, -8), (46, 32),
   ]),
-  route([(-13, 26), (-16, -18), (10, -50), (76, -54), (78, -16), (70, -2), (58, 12), (46, 32)]),
+  curve([(-13, 26), (-16, -18), (10, -50), (76, -54), (78, -16), (70, -2), (58, 12), (46, 32)]),
 ]
 
-pub const left_atrium = route([(46, 32), (54, 40), (38, 56)])
-pub const left_ventricle = route([(38, 56), (36, 72), (24, 80)])
-pub const barrel = route([(24, 80), (12, 60), (12, 20), (0, -10), (0, -112)])
-
-// A line through these corners, with the corners rounded off.
-fn route(corners: [(F64, F64)]) -> List<Point> {
-  rounded(rounded(corners.map(((x, y)) => Point(x, y))))
-}
-
-fn rounded(line: [Point]) -> List<Point> {
-  var points: List<Point> = [line[0]]
-  for i in 1..line.size {
-    for fraction in [0.25, 0.75] { points.push(line[i - 1].toward(line[i], fraction)) }
-  }
-
-  points + [line[line.size - 1]]
-}
+pub const left_atrium = curve([(46, 32), (54, 40), (38, 56)])
+pub const left_ventricle = curve([(38, 56), (36, 72), (24, 80)])
+pub const barrel = curve([(24, 80), (12, 60), (12, 20), (0, -10), (0, -112)])
 
 pub fn location(number: Int, place: Place, circuit: Circuit) -> Point {
   match place {
-    :seat => ring_center + in_aisle(number, 0)
+    :seat => ring_center + seat(number)
     :inside(room, progress) => ring_center + in_room(number, room, progress)
     :road(road) => road.point(circuit)
     :parachute(from, progress) => {
-      from.toward(ring_center + in_aisle(number, 0), progress)
-        + Point(0, -70) * (pi * progress).sin()
+      from.toward(ring_center + seat(number), progress) + Point(0, -70) * (pi * progress).sin()
     }
   }
 }
+
+pub fn seat(number: Int) -> Point { in_aisle(number, 0) }
 
 fn in_room(number: Int, room: Room, progress: F64) -> Point {
   match room {

@@ -1,0 +1,18 @@
+import test_tabs { TestColor, wait }
+import ./gestures { color_on, draw, open_circus, vessel_count }
+
+with test_tabs
+
+test "a vessel is inked in the chosen color" {
+  tab = open_circus()
+  tab.click("Teal")
+  draw(tab, 100, 300, 300, 1s)
+  wait(8s)
+  expect color_on(tab, "drawing", 250, 300) == TestColor { r: 8, g: 132, b: 122, a: 255 }
+}
+
+test "an act can't be brought on twice" {
+  tab = open_circus()
+  tab.double_click("Fat shortcut")
+  expect vessel_count(tab) == 1 and tab.is_disabled("Fat shortcut") and tab.is_enabled("Lion")
+}
