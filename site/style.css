@@ -66,6 +66,25 @@ body {
 .buttons { display: flex; gap: 6px; }
 .buttons button { flex: auto; padding-inline: 8px; }
 
+.tools button { flex: 1; flex-direction: column; gap: 2px; padding-block: 6px; }
+
+/* Its height is fixed, so that the buttons below don't move as the words change. */
+.ringmaster {
+  display: grid;
+  place-items: center;
+  height: 96px;
+  margin: 0;
+  padding: 0 16px;
+  border-radius: 6px;
+  outline: 3px double #c8202f;
+  outline-offset: -7px;
+  background: var(--cream);
+  color: #2b1715;
+  font: italic 16px/1.25 Georgia, "Liberation Serif", serif;
+  text-align: center;
+  text-wrap: balance;
+}
+
 .inks { display: flex; justify-content: space-between; padding: 2px 4px; }
 
 .inks button {

@@ -1,11 +1,14 @@
+import ./commands
 import ./panel
 import ./stage { Stage }
 
 view Page() {
-  <main class="circus dark">
+  <main class="circus dark" on.keydown={commands.hear(event)}>
     <h1 class="sr-only">"The Great Circulating Circus"</h1>
     <Stage/>
     <aside class="panel">
+      <panel.Ringmaster/>
+      <panel.Tools/>
       <section><h2>"Dip your brush"</h2><panel.Inks/></section>
       <section><h2>"Or bring on an act"</h2><panel.Acts/></section>
     </aside>

@@ -23,7 +23,7 @@ pub fn point_to(tab: BrowserTab, x: F64, y: F64) {
 }
 
 // Draws a level line from left to right, in this much time.
-pub fn draw(tab: BrowserTab, x: F64, y: F64, length: F64, time: Duration) {
+pub fn draw_line(tab: BrowserTab, x: F64, y: F64, length: F64, time: Duration) {
   point_to(tab, x, y)
   tab.pointer_down()
   wait(time)
@@ -34,3 +34,5 @@ pub fn draw(tab: BrowserTab, x: F64, y: F64, length: F64, time: Duration) {
 pub fn vessel_count(tab: BrowserTab) -> Int? {
   tab.name_of(css(".poster")).words().list().filter_map(word => word.to_int()).first()
 }
+
+pub fn announcement(tab: BrowserTab) -> Text { tab.texts(css(".ringmaster"))[0] }

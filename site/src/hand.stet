@@ -4,6 +4,7 @@ import ./rules/paper
 import ./rules/point { Point }
 import ./rules/stroke { Pigment }
 import ./show
+import ./rules/ringmaster
 
 // Only the first finger draws, so a palm that lands later does no harm.
 data Gesture { pointer: Int, brush: Brush }
@@ -34,7 +35,7 @@ pub fn move(event: PointerEvent) {
 pub fn lift(event: PointerEvent) {
   if @gesture?.pointer != event.id { return }
   move(event)
-  if @draft is some(stroke) { show.draw([stroke]) }
+  if @draft is some(stroke) { show.draw([stroke]) } else { show.say(ringmaster.too_short) }
   @gesture = none
 }
 

@@ -1,11 +1,11 @@
 import test_tabs { css, wait }
-import ./gestures { color_on, crimson, draw, open_circus, point_to, uninked, vessel_count }
+import ./gestures { color_on, crimson, draw_line, open_circus, point_to, uninked, vessel_count }
 
 with test_tabs
 
 test "a stroke becomes an empty vessel, which the cells then color" {
   tab = open_circus()
-  draw(tab, 100, 300, 300, 1s)
+  draw_line(tab, 100, 300, 300, 1s)
   wait(400ms)
   expect vessel_count(tab) == 1 and color_on(tab, "drawing", 250, 300) == uninked
   expect color_on(tab, "drawing", 250, 322).a == 0
@@ -16,8 +16,8 @@ test "a stroke becomes an empty vessel, which the cells then color" {
 
 test "a slow stroke is wide, and a quick one is fine" {
   tab = open_circus()
-  draw(tab, 100, 300, 120, 2s)
-  draw(tab, 100, 500, 120, 50ms)
+  draw_line(tab, 100, 300, 120, 2s)
+  draw_line(tab, 100, 500, 120, 50ms)
   wait(400ms)
   expect color_on(tab, "drawing", 160, 310) == uninked
   expect color_on(tab, "drawing", 160, 500).a > 0 and color_on(tab, "drawing", 160, 505).a == 0

@@ -1,4 +1,5 @@
 // The controls beside the poster.
+import icons { Icon }
 import ./hand
 import ./paint/vessels { rgb_of }
 import ./rules/acts { Act }
@@ -27,5 +28,27 @@ pub view Acts() {
         {act.label}
       </button>
     }
+  </div>
+}
+
+pub view Ringmaster() {
+  <p class="ringmaster" role="status">{show.remark}</p>
+}
+
+pub view Tools() {
+  <div class="buttons tools">
+    <button disabled={not show.circus.poster.can_undo()} on.click={show.undo()}>
+      <Icon name={icons.undo_2}/>"Undo"
+    </button>
+    <button disabled={not show.circus.poster.can_redo()} on.click={show.redo()}>
+      <Icon name={icons.redo_2}/>"Redo"
+    </button>
+    <button disabled={show.vessel_count == 0} on.click={show.clear()}>
+      <Icon name={icons.eraser}/>"Clear"
+    </button>
+    <button class.primary={show.is_paused} on.click={show.toggle_pause()}>
+      <Icon name={if show.is_paused { icons.play } else { icons.pause }}/>
+      if show.is_paused { "Play" } else { "Pause" }
+    </button>
   </div>
 }

@@ -1,12 +1,12 @@
 import test_tabs { TestColor, wait }
-import ./gestures { color_on, draw, open_circus, vessel_count }
+import ./gestures { color_on, draw_line, open_circus, vessel_count }
 
 with test_tabs
 
 test "a vessel is inked in the chosen color" {
   tab = open_circus()
   tab.click("Teal")
-  draw(tab, 100, 300, 300, 1s)
+  draw_line(tab, 100, 300, 300, 1s)
   wait(8s)
   expect color_on(tab, "drawing", 250, 300) == TestColor { r: 8, g: 132, b: 122, a: 255 }
 }

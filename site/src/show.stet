@@ -1,29 +1,86 @@
 // The state of the show, and the clock that drives it.
+import ./paint/vessels { Vessel, vessels_of }
 import ./rules/acts { Act }
 import ./rules/circus { Circus }
-import ./rules/stroke { Stroke }
+import ./rules/poster { Change }
+import ./rules/ringmaster
+import ./rules/stroke { Stroke, fit_on_a_poster }
 
 // These are in milliseconds. A hidden tab gets no frames, so a long gap counts as a short one.
 const longest_gap = 250.0
 const longest_step = 20
+const reeling_time = 900.0
+
+// Vessels that have already left the circulation, and are still being wound in.
+pub data Reel { vessels: List<Vessel>, progress: F64 = 0.0 }
 
 pub var circus = Circus([])
+pub var reel: Reel? = none
+pub var remark: Text = ringmaster.welcome
+pub var is_paused = false
+pub var frame_number = 0
 
 pub live vessel_count = @circus.poster.strokes.size
 pub live acts_on_stage = Act.all.filter(act => act.is_among(@circus.poster.strokes))
 
-pub fn draw(strokes: [Stroke]) { @circus.apply(:draw(strokes)) }
+pub fn say(words: Str) { @remark = words }
+
+pub fn toggle_pause() { @is_paused = not @is_paused }
+
+pub fn draw(take strokes: List<Stroke>) {
+  if fit_on_a_poster(@circus.poster.strokes + strokes) {
+    apply(:draw(strokes))
+  } else {
+    say(ringmaster.full_house)
+  }
+}
+
+pub fn undo() {
+  if @circus.poster.can_undo() { apply(:undo) }
+}
+
+pub fn redo() {
+  if @circus.poster.can_redo() { apply(:redo) }
+}
+
+pub fn clear() { apply(:clear) }
+
+fn apply(change: Change) {
+  vessels = vessels_of(@circus.poster)
+  parachutes = @circus.troupe.parachutes()
+  @circus.apply(change)
+  added = @vessel_count - vessels.size
+  if added < 0 {
+    @reel = Reel { vessels: vessels[@vessel_count..] }
+    say(ringmaster.on_reeling_in(@circus.troupe.parachutes() - parachutes))
+  } else {
+    @reel = none
+    @remark = if change is :draw(_) {
+      ringmaster.on_drawing(@circus.poster, added)
+    } else {
+      ringmaster.encore
+    }
+  }
+}
 
 task perform {
   var last_frame = await Window.next_frame()
   loop {
     now = await Window.next_frame()
-    pass(min(now - last_frame, longest_gap).round().to_int_clamped())
+    gap = min(now - last_frame, longest_gap)
     last_frame = now
+    wind_reel(gap)
+    if not @is_paused { run_troupe(gap.round().to_int_clamped()) }
+    @frame_number += 1
   }
 }
 
-fn pass(milliseconds: Int) {
+fn wind_reel(milliseconds: F64) {
+  if edit @reel is some(reel) { reel.progress += milliseconds / reeling_time }
+  if @reel is some(reel) and reel.progress >= 1.0 { @reel = none }
+}
+
+fn run_troupe(milliseconds: Int) {
   for done in 0..milliseconds by longest_step {
     @circus.advance(min(milliseconds - done, longest_step))
   }

@@ -4,6 +4,7 @@ import ./paint/backdrop
 import ./paint/pen { Pen }
 import ./rules/paper
 import ./show
+import ./paint/reel { paint_reeling }
 import ./hand
 import ./paint/vessels { paint_draft, paint_drawing }
 import ./paint/cells { paint_performance }
@@ -27,7 +28,7 @@ fn version_of(layer: Layer) -> Text {
   match layer {
     :paper | :trim => ""
     :drawing => "{show.circus.edition}"
-    :troupe => "{show.circus.troupe.clock()}"
+    :troupe => "{show.frame_number}"
   }
 }
 
@@ -64,6 +65,7 @@ fn wipe(pen: Pen, pixels: Int) {
 }
 
 fn paint_live(pen: Pen) {
+  if show.reel is some(reel) { paint_reeling(pen, reel.vessels, reel.progress) }
   if hand.draft is some(stroke) { paint_draft(pen, stroke) }
   paint_performance(pen, show.circus)
 }

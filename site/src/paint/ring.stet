@@ -8,9 +8,12 @@ import ../rules/troupe { troupe_size }
 import ../rules/usher { beat_length, squeeze_length }
 import ./pen { Pen, at, circle, cream, fill, gold, line, navy, outline, polygon, red, soot, star }
 
-pub const vein_blue = "#6f93c4"
+const vein_blue = "#6f93c4"
 const stale = "#b5cbe8"
 const fresh = "#ffd9c4"
+
+const right_side = routes.vena_cava + routes.right_ventricle
+const left_side = routes.left_atrium + routes.left_ventricle + routes.barrel
 
 // How hard the heart is squeezing, from 0 to 1.
 fn squeeze(clock: Int) -> F64 {
@@ -89,8 +92,8 @@ fn paint_passages(pen: Pen) {
       paint_pipe(pen, lung[lung.size / 2..], left, wall)
     }
 
-    paint_pipe(pen, routes.vena_cava + routes.right_ventricle, right, wall)
-    paint_pipe(pen, routes.left_atrium + routes.left_ventricle + routes.barrel, left, wall)
+    paint_pipe(pen, right_side, right, wall)
+    paint_pipe(pen, left_side, left, wall)
     paint_chambers(pen, -1, right, wall)
     paint_chambers(pen, 1, left, wall)
   }

@@ -25,6 +25,8 @@ pub fn Troupe.count_in(self, stage: Stage) -> Int {
   @cells.count(cell => cell.place.stage() == stage)
 }
 
+pub fn Troupe.parachutes(self) -> Int { @cells.count(cell => cell.place is :parachute(_, _)) }
+
 pub proof fn everyone_is_counted(troupe: Troupe) {
   claim troupe.count_in(:right_heart)
       + troupe.count_in(:lungs)

@@ -1,0 +1,25 @@
+// The keyboard's shortcuts.
+import widgets/shortcuts { Command, Listener }
+import ./hand
+import ./show
+
+type Order = undo | redo | pause | cancel
+
+var listener = Listener()
+
+const commands: List<Command<Order>> = [
+  Command { id: :undo, label: "Undo", keys: "mod+z" },
+  Command { id: :redo, label: "Redo", keys: "mod+shift+z" },
+  Command { id: :pause, label: "Pause or play", keys: "p" },
+  Command { id: :cancel, label: "Cancel", keys: "escape" },
+]
+
+pub fn hear(key: KeyEvent) {
+  order = @listener.press(key, commands) else return
+  match order {
+    :undo => show.undo()
+    :redo => show.redo()
+    :pause => show.toggle_pause()
+    :cancel => hand.let_go()
+  }
+}

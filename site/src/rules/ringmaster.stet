@@ -1,0 +1,45 @@
+// What the ringmaster says about each change to the poster.
+import ./poster { Poster }
+import ./traffic { whole_flow }
+
+pub const welcome = "Roll up! Draw on the poster, and my troupe will bring the color."
+pub const too_short = "That won't hold a cell. Draw a longer line, outside the ring."
+pub const full_house = "Full house! That won't fit on this poster. Undo something, or clear it."
+pub const encore = "Back by popular demand!"
+
+pub fn on_reeling_in(passengers: Int) -> Text {
+  "Reeled in, with {passengers.with_noun("passenger", "passengers")} sent home."
+}
+
+pub fn on_drawing(poster: Poster, added: Int) -> Text {
+  if added > 1 {
+    return "Behold, {added} vessels! Now see what one slow, fat stroke does to them."
+  }
+
+  newest = poster.strokes.size - 1
+  gauge = poster.strokes[newest].gauge().name
+  flow = poster.circuit.vessel_flows()[newest]
+  if newest == 0 {
+    return "A {gauge}, with the whole troupe to itself. Draw another, and they'll have to share."
+  }
+
+  verdict = if flow > whole_flow * 3 / 4 {
+    "Scandalous! Watch the rest go pale."
+  } else if flow > whole_flow / 20 {
+    "Slow down for more, or speed up for less."
+  } else {
+    "Only the most daring go that way."
+  }
+
+  "That {gauge} gets {percent(flow)} of the traffic. {verdict}"
+}
+
+pub fn percent(flow: Int) -> Text {
+  if 0 < flow * 100 < whole_flow {
+    "under 1%"
+  } else {
+    "{(flow * 100 + whole_flow / 2) / whole_flow}%"
+  }
+}
+
+expect [0, 999, 1000, 49_500, whole_flow].map(percent) == ["0%", "under 1%", "1%", "50%", "100%"]

@@ -1,0 +1,70 @@
+import test_tabs { BrowserTab, TestColor, wait }
+import ./gestures {
+  color_on, crimson, draw_line, open_circus, point_to, announcement, vessel_count,
+}
+
+with test_tabs
+
+// The colors across a vessel that runs along y = 300, and across its wash.
+fn cross_section(tab: BrowserTab) -> List<TestColor> {
+  List.filled_by(8, i => color_on(tab, "drawing", 250, 300.0 + F64(i) * 5.0))
+}
+
+test "a fat shortcut drains a vessel, and Undo brings back the very same color" {
+  tab = open_circus()
+  draw_line(tab, 100, 300, 300, 1s)
+  wait(9s)
+  before = cross_section(tab)
+  expect before[0] == crimson
+
+  draw_line(tab, 850, 300, 110, 2s)
+  expect announcement(tab)
+    == "That highway gets 100% of the traffic. Scandalous! Watch the rest go pale."
+  wait(5s)
+  expect cross_section(tab)[0].g > 200
+
+  tab.click("Pause")
+  tab.click("Undo")
+  wait(400ms)
+  expect cross_section(tab) == before and color_on(tab, "drawing", 860, 300).a == 0
+
+  // The shortcut is wound in from its far end.
+  expect color_on(tab, "troupe", 870, 310).a == 255
+  wait(1s)
+  expect color_on(tab, "troupe", 870, 320).a == 0
+}
+
+test "two equal vessels get half of the traffic each" {
+  tab = open_circus()
+  draw_line(tab, 100, 300, 303, 1s)
+  draw_line(tab, 100, 700, 303, 1s)
+  expect announcement(tab).starts_with("That lane gets 50% of the traffic.")
+}
+
+test "an act and a Clear are each undone in one step, and Undo stops at the blank poster" {
+  tab = open_circus()
+  expect ["Undo", "Redo", "Clear"].all(button => tab.is_disabled(button))
+  tab.click("Seal")
+  expect vessel_count(tab) == 14
+  tab.click("Clear")
+  expect vessel_count(tab) == 0 and announcement(tab) == "Reeled in, with 0 passengers sent home."
+  tab.press("ctrl+z")
+  expect vessel_count(tab) == 14
+  for _ in 0..3 { tab.press("ctrl+z") }
+  expect vessel_count(tab) == 0 and tab.is_disabled("Undo") and tab.is_enabled("Seal")
+  tab.press("ctrl+shift+z")
+  expect vessel_count(tab) == 14
+  draw_line(tab, 100, 300, 300, 100ms)
+  expect tab.is_disabled("Redo")
+}
+
+test "Escape drops the stroke in hand, and one inside the ring is refused" {
+  tab = open_circus()
+  point_to(tab, 100, 300)
+  tab.pointer_down()
+  point_to(tab, 300, 300)
+  tab.press("escape")
+  tab.pointer_up()
+  draw_line(tab, 520, 500, 150, 200ms)
+  expect vessel_count(tab) == 0 and announcement(tab) == ringmaster.too_short
+}
