@@ -97,6 +97,26 @@ body {
 
 .inks [aria-pressed="true"] { box-shadow: 0 0 0 2px #170b10, 0 0 0 5px var(--cream); }
 
+.commute { display: grid; gap: 5px; margin: 0; padding: 0; }
+.commute li { display: flex; align-items: center; gap: 3px; margin: 0; }
+.commute .stage { flex: 1; padding-left: 6px; white-space: nowrap; }
+.commute .count { flex: none; width: 32px; font: bold 14px var(--font-heading); text-align: right; }
+
+.stop {
+  padding: 1px 7px;
+  border-radius: 10px;
+  background: rgb(248 237 211 / 0.08);
+  color: #cdbba5;
+  font-size: 12px;
+}
+
+.stop[aria-current="step"] { background: var(--gold); color: #2b1715; box-shadow: 0 0 12px var(--gold); }
+
+.spotlight { display: flex; align-items: center; gap: 8px; height: 54px; margin-top: 8px; }
+.spotlight p { flex: 1; margin: 0; font-size: 13px; line-height: 1.3; }
+.spotlight strong { color: var(--gold); }
+.spotlight button { width: 100px; padding-inline: 0; }
+
 @media (max-aspect-ratio: 1), (max-width: 640px) {
   .circus { flex-direction: column; justify-content: start; gap: 12px; padding: 8px; }
   .poster { width: 100%; }

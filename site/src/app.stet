@@ -1,5 +1,6 @@
 import ./commands
 import ./panel
+import ./roll_call { RollCall }
 import ./stage { Stage }
 
 view Page() {
@@ -11,6 +12,7 @@ view Page() {
       <panel.Tools/>
       <section><h2>"Dip your brush"</h2><panel.Inks/></section>
       <section><h2>"Or bring on an act"</h2><panel.Acts/></section>
+      <section><RollCall/></section>
     </aside>
   </main>
 }

@@ -20,6 +20,9 @@ pub fn hear(key: KeyEvent) {
     :undo => show.undo()
     :redo => show.redo()
     :pause => show.toggle_pause()
-    :cancel => hand.let_go()
+    :cancel => {
+      hand.let_go()
+      show.follow(none)
+    }
   }
 }

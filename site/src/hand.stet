@@ -4,10 +4,21 @@ import ./rules/paper
 import ./rules/point { Point }
 import ./rules/stroke { Pigment }
 import ./show
+import ./rules/commute { cell_near }
 import ./rules/ringmaster
 
-// Only the first finger draws, so a palm that lands later does no harm.
-data Gesture { pointer: Int, brush: Brush }
+// These are in the screen's pixels.
+const picking_reach = 24.0
+const longest_click = 10.0
+
+data Gesture {
+  // Only the first finger draws, so a palm that lands later does no harm.
+  pointer: Int,
+  brush: Brush,
+  start: Point,
+  // Cells move quickly, so a click picks the one that was there when it began.
+  cell: Int?,
+}
 
 var gesture: Gesture? = none
 pub var pigment = Pigment.crimson
@@ -16,13 +27,18 @@ pub live draft = @gesture?.brush.stroke()
 
 pub fn dip(chosen: Pigment) { @pigment = chosen }
 
-fn point_of(event: PointerEvent) -> Point { Point(event.x, event.y) * (paper.width / event.width) }
+fn units_per_pixel(event: PointerEvent) -> F64 { paper.width / event.width }
+
+fn point_of(event: PointerEvent) -> Point { Point(event.x, event.y) * units_per_pixel(event) }
 
 pub fn press(event: PointerEvent) {
   if event.button != 0 or (@gesture is some(held) and held.pointer != event.id) { return }
+  start = point_of(event)
   @gesture = Gesture {
     pointer: event.id,
-    brush: Brush(@pigment, point_of(event), event.time_stamp),
+    brush: Brush(@pigment, start, event.time_stamp),
+    start,
+    cell: cell_near(show.circus, start, picking_reach * units_per_pixel(event)),
   }
 }
 
@@ -35,8 +51,15 @@ pub fn move(event: PointerEvent) {
 pub fn lift(event: PointerEvent) {
   if @gesture?.pointer != event.id { return }
   move(event)
-  if @draft is some(stroke) { show.draw([stroke]) } else { show.say(ringmaster.too_short) }
-  @gesture = none
+  ended = @gesture.take() else return
+  is_click = ended.start.distance(point_of(event)) <= longest_click * units_per_pixel(event)
+  if ended.brush.stroke() is some(stroke) {
+    show.draw([stroke])
+  } else if is_click and (ended.cell is not none or show.star is not none) {
+    show.follow(ended.cell)
+  } else {
+    show.say(ringmaster.too_short)
+  }
 }
 
 pub fn interrupt(event: PointerEvent) {

@@ -20,12 +20,30 @@ pub var remark: Text = ringmaster.welcome
 pub var is_paused = false
 pub var frame_number = 0
 
+// The number of the cell in the spotlight.
+pub var star: Int? = none
+
+// The show slows down while that cell is in the heart or a tent, so that each chamber can be seen.
+live pace = if @star is some(number) and @circus.troupe.cells[number].place is :inside(_, _) {
+  0.4
+} else {
+  1.0
+}
+
 pub live vessel_count = @circus.poster.strokes.size
 pub live acts_on_stage = Act.all.filter(act => act.is_among(@circus.poster.strokes))
 
 pub fn say(words: Str) { @remark = words }
 
 pub fn toggle_pause() { @is_paused = not @is_paused }
+
+pub fn follow(cell: Int?) { @star = cell }
+
+// This prefers a cell that's just starting its round trip.
+pub fn toggle_spotlight() {
+  starting = @circus.troupe.cells.find_where(cell => cell.place is :inside(:right_atrium, _))
+  @star = if @star is none { starting else 0 } else { none }
+}
 
 pub fn draw(take strokes: List<Stroke>) {
   if fit_on_a_poster(@circus.poster.strokes + strokes) {
@@ -70,7 +88,7 @@ task perform {
     gap = min(now - last_frame, longest_gap)
     last_frame = now
     wind_reel(gap)
-    if not @is_paused { run_troupe(gap.round().to_int_clamped()) }
+    if not @is_paused { run_troupe((gap * @pace).round().to_int_clamped()) }
     @frame_number += 1
   }
 }

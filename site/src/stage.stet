@@ -4,6 +4,7 @@ import ./paint/backdrop
 import ./paint/pen { Pen }
 import ./rules/paper
 import ./show
+import ./paint/spotlight { paint_spotlight }
 import ./paint/reel { paint_reeling }
 import ./hand
 import ./paint/vessels { paint_draft, paint_drawing }
@@ -68,6 +69,7 @@ fn paint_live(pen: Pen) {
   if show.reel is some(reel) { paint_reeling(pen, reel.vessels, reel.progress) }
   if hand.draft is some(stroke) { paint_draft(pen, stroke) }
   paint_performance(pen, show.circus)
+  if show.star is some(number) { paint_spotlight(pen, show.circus, number) }
 }
 
 pub view Stage() {

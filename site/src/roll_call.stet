@@ -1,0 +1,53 @@
+// Where the troupe is, and where the cell in the spotlight has got to.
+import ./rules/cell { Stage }
+import ./rules/commute { Stop, stage_name, stop_at }
+import ./rules/troupe { troupe_size }
+import ./show
+
+table title_of(stage: Stage) -> Str {
+  :right_heart => "Right heart"
+  :lungs       => "Lungs"
+  :left_heart  => "Left heart"
+  :drawing     => "Drawing"
+}
+
+live star_stop = show.star.map(
+  number => stop_at(show.circus.troupe.cells[number].place, show.circus.poster.circuit)
+)
+
+pub view RollCall() {
+  <h2>"The troupe of {troupe_size}"</h2>
+  <ol class="commute">
+    for stage in Stage.all {
+      <li>
+        <b class="count">"{show.circus.troupe.count_in(stage)}"</b>
+        <span class="stage">{title_of(stage)}</span>
+        for stop in Stop.all {
+          is_current = @star_stop == stop
+          if stop.stage == stage and (stop != :parachute or is_current) {
+            <span class="stop" aria-current={if is_current { "step" } else { "false" }}>
+              {stop.label}
+            </span>
+          }
+        }
+      </li>
+    }
+  </ol>
+  <Spotlight/>
+}
+
+view Spotlight() {
+  <div class="spotlight">
+    <p>
+      if show.star is some(number) and @star_stop is some(stop) {
+        <strong>{stage_name(number)}</strong>
+        " {stop.news}, on trip {show.circus.troupe.cells[number].trips + 1}."
+      } else {
+        "Pick any cell on the poster, and a spotlight follows its commute."
+      }
+    </p>
+    <button on.click={show.toggle_spotlight()}>
+      if show.star is none { "Follow a cell" } else { "Lights up" }
+    </button>
+  </div>
+}

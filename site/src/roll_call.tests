@@ -1,0 +1,64 @@
+import test_tabs { BrowserTab, css, wait }
+import ./gestures { announcement, color_on, draw_line, open_circus, point_to, vessel_count }
+
+with test_tabs
+
+fn counts(tab: BrowserTab) -> List<Int> { tab.texts(css(".count")).filter_map(it => it.to_int()) }
+
+fn click_at(tab: BrowserTab, x: F64, y: F64) {
+  point_to(tab, x, y)
+  tab.pointer_down()
+  tab.pointer_up()
+}
+
+test "the roll call finds all 200, and Undo sends home just those who were out" {
+  tab = open_circus()
+  expect tab.texts(css(".stage")) == ["Right heart", "Lungs", "Left heart", "Drawing"]
+  wait(6s)
+  expect counts(tab) == [176, 0, 24, 0]
+
+  draw_line(tab, 100, 300, 300, 1s)
+  wait(7s)
+  tab.click("Pause")
+  paused = counts(tab)
+  wait(1s)
+  expect counts(tab) == paused and paused.sum() == 200 and paused.all(count => count > 0)
+
+  tab.click("Undo")
+  expect announcement(tab) == "Reeled in, with {paused[3]} passengers sent home."
+  tab.click("Play")
+  wait(2s)
+  expect counts(tab).sum() == 200 and counts(tab)[3] == 0
+}
+
+test "the spotlight follows a cell chamber by chamber, and round again" {
+  tab = open_circus()
+  tab.click("Fat shortcut")
+  tab.click("Follow a cell")
+  wait(400ms)
+  var stops = List<Text>()
+  while not tab.has_text(css(".spotlight p"), "on trip 2") {
+    stop = tab.texts(css("[aria-current=step]"))[0]
+    if stops.last() != stop { stops.push(stop) }
+    wait(400ms)
+  }
+
+  expect stops == ["atrium", "ventricle", "tent", "atrium", "ventricle", "flight", "vessel", "vein"]
+  expect tab.texts(css(".spotlight p"))
+    == ["The Great Globina files into the right atrium, on trip 2."]
+}
+
+test "a click on a cell lights it and dims the rest, and a click on bare paper ends that" {
+  tab = open_circus()
+
+  // Cell 99 sits in the back row on the right, 160 from the ring's center.
+  click_at(tab, 760, 500)
+  wait(400ms)
+  expect tab.texts(css(".spotlight p")) == ["Little Cerise waits ringside, on trip 1."]
+  expect color_on(tab, "troupe", 805, 510).a == 0 and color_on(tab, "troupe", 900, 510).a > 100
+
+  click_at(tab, 1000, 700)
+  wait(400ms)
+  expect tab.is_visible("Follow a cell") and color_on(tab, "troupe", 900, 510).a == 0
+  expect vessel_count(tab) == 0
+}
