@@ -13,6 +13,7 @@ view Page() {
       <section><h2>"Dip your brush"</h2><panel.Inks/></section>
       <section><h2>"Or bring on an act"</h2><panel.Acts/></section>
       <section><RollCall/></section>
+      <section><h2>"To the printer"</h2><panel.Printer/></section>
     </aside>
   </main>
 }

@@ -52,3 +52,15 @@ pub view Tools() {
     </button>
   </div>
 }
+
+pub view Printer() {
+  <div class="printer">
+    <input
+      aria-label="Words on the banner"
+      placeholder="Words on the banner"
+      maxlength="60"
+      value={show.billing.value}
+      on.input={show.set_billing(value)}
+    />
+  </div>
+}

@@ -16,3 +16,13 @@ test "an act can't be brought on twice" {
   tab.double_click("Fat shortcut")
   expect vessel_count(tab) == 1 and tab.is_disabled("Fat shortcut") and tab.is_enabled("Lion")
 }
+
+test "the banner goes when it has no words, and typing a P there doesn't pause the show" {
+  tab = open_circus()
+  tab.type("Words on the banner", "p")
+  wait(400ms)
+  expect color_on(tab, "trim", 300, 845).a == 255 and tab.is_visible("Pause")
+  tab.type("Words on the banner", " ")
+  wait(400ms)
+  expect color_on(tab, "trim", 300, 845).a == 0
+}

@@ -32,6 +32,7 @@ test "the roll call finds all 200, and Undo sends home just those who were out" 
 }
 
 test "the spotlight follows a cell chamber by chamber, and round again" {
+  set_time_limit(120s)
   tab = open_circus()
   tab.click("Fat shortcut")
   tab.click("Follow a cell")

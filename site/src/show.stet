@@ -1,4 +1,6 @@
 // The state of the show, and the clock that drives it.
+import json { Json }
+import storage
 import ./paint/vessels { Vessel, vessels_of }
 import ./rules/acts { Act }
 import ./rules/circus { Circus }
@@ -13,6 +15,16 @@ const reeling_time = 900.0
 
 // Vessels that have already left the circulation, and are still being wound in.
 pub data Reel { vessels: List<Vessel>, progress: F64 = 0.0 }
+
+data Saved { strokes: List<Stroke> = [] } where fit_on_a_poster(strokes)
+Saved is Json
+
+// If another tab changes the poster, this one starts again from that, so Undo can't erase its work
+// unseen.
+live saved = storage.slot("poster", Saved {}, on.outside_change: reopen())
+
+// The words on the poster's banner.
+pub live billing = storage.slot<Text>("billing", "200 red cells ★ one heart ★ no intermission")
 
 pub var circus = Circus([])
 pub var reel: Reel? = none
@@ -34,6 +46,8 @@ pub live vessel_count = @circus.poster.strokes.size
 pub live acts_on_stage = Act.all.filter(act => act.is_among(@circus.poster.strokes))
 
 pub fn say(words: Str) { @remark = words }
+
+pub fn set_billing(words: Str) { @billing.set(words) }
 
 pub fn toggle_pause() { @is_paused = not @is_paused }
 
@@ -67,6 +81,7 @@ fn apply(change: Change) {
   vessels = vessels_of(@circus.poster)
   parachutes = @circus.troupe.parachutes()
   @circus.apply(change)
+  @saved.set(Saved { strokes: @circus.poster.strokes })
   added = @vessel_count - vessels.size
   if added < 0 {
     @reel = Reel { vessels: vessels[@vessel_count..] }
@@ -81,7 +96,13 @@ fn apply(change: Change) {
   }
 }
 
+fn reopen() {
+  @circus.reopen(@saved.value.strokes)
+  @reel = none
+}
+
 task perform {
+  reopen()
   var last_frame = await Window.next_frame()
   loop {
     now = await Window.next_frame()

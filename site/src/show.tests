@@ -1,4 +1,5 @@
 import test_tabs { BrowserTab, TestColor, wait }
+import ./rules/samples { line }
 import ./gestures {
   color_on, crimson, draw_line, open_circus, point_to, announcement, vessel_count,
 }
@@ -67,4 +68,60 @@ test "Escape drops the stroke in hand, and one inside the ring is refused" {
   tab.pointer_up()
   draw_line(tab, 520, 500, 150, 200ms)
   expect vessel_count(tab) == 0 and announcement(tab) == ringmaster.too_short
+}
+
+test "a reload keeps the poster and its banner, and Undo still works" {
+  tab = open_circus()
+  draw_line(tab, 100, 300, 300, 1s)
+  wait(9s)
+  before = cross_section(tab)
+  tab.click("Fat shortcut")
+  tab.type("Words on the banner", "Pip's poster")
+  tab.reload()
+  expect vessel_count(tab) == 2 and tab.value("Words on the banner") == "Pip's poster"
+  expect tab.is_disabled("Fat shortcut")
+  tab.click("Undo")
+  wait(400ms)
+  expect cross_section(tab) == before
+}
+
+test "two tabs share one poster, even while its cells are out" {
+  (first, second) = (open_circus(), open_circus())
+  first.click("Seal")
+  wait(7s)
+  second.click("Fat shortcut")
+  wait(1s)
+  expect vessel_count(first) == 15 and vessel_count(second) == 15
+  first.click("Undo")
+  expect vessel_count(second) == 14
+}
+
+test "a damaged save opens as a blank poster" {
+  tab = open_circus()
+  tab.store(:local, "poster", `{"strokes":[{"pigment":"teal","dabs":[]}]}`)
+  tab.reload()
+  draw_line(tab, 100, 300, 300, 200ms)
+  expect vessel_count(tab) == 1
+}
+
+// The largest poster there can be, with 200 strokes of 60 dabs.
+fn full_poster() -> Saved {
+  strokes = List.filled_by(200, i => {
+    (x, y) = (F64(50 + i * 37 % 360 + i % 2 * 730), F64(180 + i * 53 % 300))
+    line(x, y, x + 10.0, y + 356.0, width: F64(3 + i % 7))
+  })
+
+  Saved { strokes }
+}
+
+test "a full poster refuses a stroke, until something is undone" {
+  set_time_limit(120s)
+  tab = open_circus()
+  tab.store(:local, "poster", json.encode(full_poster()))
+  tab.click("Fat shortcut")
+  expect vessel_count(tab) == 200 and announcement(tab) == ringmaster.full_house
+  tab.click("Undo")
+  tab.click("Fat shortcut")
+  wait(1s)
+  expect vessel_count(tab) == 200 and tab.is_disabled("Fat shortcut")
 }

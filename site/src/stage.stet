@@ -19,7 +19,7 @@ fn paint(pen: Pen, layer: Layer) {
   match layer {
     :paper => backdrop.paint_paper(pen)
     :drawing => paint_drawing(pen, show.circus.poster)
-    :trim => backdrop.paint_trim(pen, "200 red cells ★ one heart ★ no intermission")
+    :trim => backdrop.paint_trim(pen, show.billing.value)
     :troupe => paint_live(pen)
   }
 }
@@ -27,7 +27,8 @@ fn paint(pen: Pen, layer: Layer) {
 // This changes whenever the layer would look different.
 fn version_of(layer: Layer) -> Text {
   match layer {
-    :paper | :trim => ""
+    :paper => ""
+    :trim => show.billing.value
     :drawing => "{show.circus.edition}"
     :troupe => "{show.frame_number}"
   }

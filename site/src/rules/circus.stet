@@ -1,4 +1,4 @@
-// The poster and the troupe together. The page can change them only through these two methods.
+// The poster and the troupe together. The page can change them only through these methods.
 import ./cell { is_carried_over, is_in_order }
 import ./poster { Change, Poster }
 import ./stroke { Stroke }
@@ -25,6 +25,14 @@ pub fn Circus.apply(edit self, change: Change) {
   @poster.apply(change)
   @troupe.reroute(before, @poster.circuit)
   @edition += 1
+}
+
+// Puts up a different poster. Whoever is out on the old one goes home.
+pub fn Circus.reopen(edit self, strokes: [Stroke]) {
+  claim every i, cell in old @troupe.cells { @troupe.cells[i].place.stage() == cell.place.stage() }
+
+  @apply(:clear)
+  @poster = Poster(strokes)
 }
 
 pub fn Circus.advance(edit self, milliseconds: Int) {
