@@ -117,6 +117,10 @@ body {
 .spotlight strong { color: var(--gold); }
 .spotlight button { width: 100px; padding-inline: 0; }
 
+.printer { display: grid; gap: 8px; }
+.printer input { width: 100%; font-size: 12.5px; text-overflow: ellipsis; }
+.printer button { width: 100%; }
+
 @media (max-aspect-ratio: 1), (max-width: 640px) {
   .circus { flex-direction: column; justify-content: start; gap: 12px; padding: 8px; }
   .poster { width: 100%; }

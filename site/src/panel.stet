@@ -5,6 +5,8 @@ import ./paint/vessels { rgb_of }
 import ./rules/acts { Act }
 import ./rules/stroke { Pigment }
 import ./show
+import ./rules/ringmaster
+import ./paint/print { print_png }
 
 pub view Inks() {
   <div class="inks" role="group" aria-label="Ink">
@@ -53,6 +55,15 @@ pub view Tools() {
   </div>
 }
 
+fn save_poster() {
+  if await print_png(copy show.circus, copy show.billing.value) is some(file) {
+    Files.download(file)
+    show.say(ringmaster.printed)
+  } else {
+    show.say(ringmaster.press_jammed)
+  }
+}
+
 pub view Printer() {
   <div class="printer">
     <input
@@ -62,5 +73,8 @@ pub view Printer() {
       value={show.billing.value}
       on.input={show.set_billing(value)}
     />
+    <button class="primary" on.click={await save_poster()}>
+      <Icon name={icons.download}/>"Save poster"
+    </button>
   </div>
 }

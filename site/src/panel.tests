@@ -1,4 +1,4 @@
-import test_tabs { TestColor, wait }
+import test_tabs { TestColor, becomes_true, wait }
 import ./gestures { color_on, draw_line, open_circus, vessel_count }
 
 with test_tabs
@@ -25,4 +25,20 @@ test "the banner goes when it has no words, and typing a P there doesn't pause t
   tab.type("Words on the banner", " ")
   wait(400ms)
   expect color_on(tab, "trim", 300, 845).a == 0
+}
+
+test "the saved poster is a large PNG, which has the drawing but not the spotlight" {
+  set_time_limit(120s)
+  tab = open_circus()
+  tab.click("Pause")
+  for saves, button in ["Crimson", "Follow a cell", "Lion"] {
+    tab.click(button)
+    tab.click("Save poster")
+    expect becomes_true(10s, () => tab.downloads().size > saves)
+  }
+
+  [blank, spotlit, lion] = tab.downloads() else panic("there were three saves")
+  expect lion.name == "circulating-circus.png" and lion.body[1..4] == "PNG".bytes
+  expect lion.body.be32(16) == 2400 and lion.body.be32(20) == 1800
+  expect blank.body == spotlit.body and blank.body != lion.body
 }

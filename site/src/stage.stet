@@ -1,7 +1,7 @@
 // The poster on the page. It's a stack of canvases, and each is repainted only when it has to be.
 import browser
 import ./paint/backdrop
-import ./paint/pen { Pen }
+import ./paint/pen { Pen, wipe }
 import ./rules/paper
 import ./show
 import ./paint/spotlight { paint_spotlight }
@@ -49,21 +49,6 @@ fn keep_painted(canvas: HTMLCanvasElement, layer: Layer) {
 
     _ = await Window.next_frame()
   }
-}
-
-// Leaves a canvas empty and this many pixels wide, with its pen working in the poster's units.
-fn wipe(pen: Pen, pixels: Int) {
-  scale = F64(pixels) / paper.width
-  rows = (paper.height * scale).round().to_int_clamped()
-  if pen.canvas.width != pixels or pen.canvas.height != rows {
-    pen.canvas.width = pixels
-    pen.canvas.height = rows
-  }
-
-  pen.set_transform(scale, 0, 0, scale, 0, 0)
-  pen.clear_rect(0, 0, paper.width, paper.height + 1.0)
-  pen.line_cap = :round
-  pen.line_join = :round
 }
 
 fn paint_live(pen: Pen) {

@@ -1,6 +1,7 @@
 // The print shop's colors, and the small shapes that every painter uses.
 import browser
 import math { pi, tau }
+import ../rules/paper
 import ../rules/point { Point }
 
 pub type Pen = CanvasRenderingContext2D
@@ -13,6 +14,21 @@ pub const soot = "#2b1715"
 
 pub fn slab_font(size: F64) -> Text {
   "bold {size}px Superclarendon, Rockwell, 'DejaVu Serif', Georgia, serif"
+}
+
+// Leaves a canvas empty and this many pixels wide, with its pen working in the poster's units.
+pub fn wipe(pen: Pen, pixels: Int) {
+  scale = F64(pixels) / paper.width
+  rows = (paper.height * scale).round().to_int_clamped()
+  if pen.canvas.width != pixels or pen.canvas.height != rows {
+    pen.canvas.width = pixels
+    pen.canvas.height = rows
+  }
+
+  pen.set_transform(scale, 0, 0, scale, 0, 0)
+  pen.clear_rect(0, 0, paper.width, paper.height + 1.0)
+  pen.line_cap = :round
+  pen.line_join = :round
 }
 
 // Paints with the origin moved to `origin`, and then puts the pen back as it was.

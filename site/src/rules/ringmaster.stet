@@ -5,6 +5,8 @@ import ./traffic { whole_flow }
 pub const welcome = "Roll up! Draw on the poster, and my troupe will bring the color."
 pub const too_short = "That won't hold a cell. Draw a longer line, outside the ring."
 pub const full_house = "Full house! That won't fit on this poster. Undo something, or clear it."
+pub const printed = "Hot off the press! Look in your downloads."
+pub const press_jammed = "The press has jammed. This browser couldn't make the picture."
 pub const encore = "Back by popular demand!"
 
 pub fn on_reeling_in(passengers: Int) -> Text {
