@@ -2,7 +2,6 @@
 import browser
 import ./paint/backdrop
 import ./paint/pen { Pen, wipe }
-import ./rules/paper
 import ./show
 import ./paint/spotlight { paint_spotlight }
 import ./paint/reel { paint_reeling }
@@ -11,6 +10,7 @@ import ./paint/vessels { paint_draft, paint_drawing }
 import ./paint/cells { paint_performance }
 
 const most_pixels = 2400
+const dabs_a_frame = 700
 
 // From the bottom up.
 type Layer = paper | drawing | trim | troupe
@@ -45,9 +45,20 @@ fn keep_painted(canvas: HTMLCanvasElement, layer: Layer) {
       wipe(pen, pixels)
       paint(pen, layer)
       painted = wanted
+      if layer == :drawing { await rest() }
     }
 
     _ = await Window.next_frame()
+  }
+}
+
+// A crowded drawing is slow to paint, so its color is brought up to date less often. A vessel
+// that's added or taken away still shows at once.
+fn rest() {
+  vessels = show.vessel_count
+  for _ in 0..show.circus.poster.strokes.sum(stroke => stroke.dabs.size) / dabs_a_frame {
+    _ = await Window.next_frame()
+    if show.vessel_count != vessels { return }
   }
 }
 
