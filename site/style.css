@@ -44,6 +44,7 @@ body {
 }
 
 .panel {
+  position: relative;
   display: grid;
   flex: none;
   gap: 14px;

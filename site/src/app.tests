@@ -13,3 +13,12 @@ test "the poster fits the window, and is painted again when that's resized" {
     expect color_on(tab, "trim", 1194.0, 450.0) == TestColor { r: 200, g: 32, b: 47, a: 255 }
   }
 }
+
+test "the hints show only while the poster is blank" {
+  tab = open_circus()
+  wait(400ms)
+  expect color_on(tab, "troupe", 120, 500).a > 0
+  tab.click("Fat shortcut")
+  wait(400ms)
+  expect color_on(tab, "troupe", 120, 500).a == 0
+}

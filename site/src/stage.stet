@@ -3,6 +3,7 @@ import browser
 import ./paint/backdrop
 import ./paint/pen { Pen, wipe }
 import ./show
+import ./paint/invitation { paint_invitation }
 import ./paint/spotlight { paint_spotlight }
 import ./paint/reel { paint_reeling }
 import ./hand
@@ -63,6 +64,7 @@ fn rest() {
 }
 
 fn paint_live(pen: Pen) {
+  if show.vessel_count == 0 and hand.draft is none and show.reel is none { paint_invitation(pen) }
   if show.reel is some(reel) { paint_reeling(pen, reel.vessels, reel.progress) }
   if hand.draft is some(stroke) { paint_draft(pen, stroke) }
   paint_performance(pen, show.circus)

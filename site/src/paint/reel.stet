@@ -2,7 +2,7 @@
 import browser
 import math { tau }
 import ../rules/point { Point }
-import ./pen { Pen, at, circle, fill, gold, outline, soot }
+import ./pen { Pen, at, circle, cream, fill, gold, navy, outline, star }
 import ./vessels { Vessel, paint_vessels }
 
 // `progress` goes from 0 to 1.
@@ -30,10 +30,8 @@ fn shortened(vessel: Vessel, fraction: F64) -> Vessel {
 
 fn paint_spool(pen: Pen, radius: F64) {
   circle(pen, Point {}, radius)
-  fill(pen, gold)
-  outline(pen, soot, 1.5)
-  for hole in 0..4 {
-    circle(pen, Point.polar(radius * 0.55, tau * F64(hole) / 4.0), radius * 0.2)
-    fill(pen, soot)
-  }
+  fill(pen, navy)
+  outline(pen, gold, 3)
+  star(pen, Point {}, radius * 0.8)
+  fill(pen, cream)
 }

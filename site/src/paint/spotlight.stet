@@ -16,7 +16,7 @@ pub fn paint_spotlight(pen: Pen, circus: Circus, number: Int) {
   center = location(number, circus.troupe.cells[number].place, circus.poster.circuit)
   circle(pen, center, radius)
   pen.rect(0, 0, paper.width, paper.height)
-  pen.fill_style = "rgb(20 10 40 / 0.5)"
+  pen.fill_style = "rgb(14 12 70 / 0.5)"
   pen.fill(:evenodd)
 
   beam = center - lamp

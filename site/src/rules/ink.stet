@@ -6,7 +6,7 @@ import ./troupe { Footprint }
 pub const full_tone = 1000
 
 // How much one passing cell adds.
-const load = 110
+const load = 200
 
 // A tone that's too deep for its traffic loses one for each this many milliseconds.
 const fading_time = 4

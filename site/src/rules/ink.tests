@@ -17,7 +17,7 @@ test "there's no color until a cell brings it" {
   var ink = Ink(circuit)
   expect not ink.advance(circuit, [], 60_000)
   expect ink.advance(circuit, [Footprint { stretch: circuit.stretches.size - 1, segment: 7 }], 16)
-  expect ink.tones[lane_channel][7] == 110 and ink.tones.sum(it => it.sum()) == 110
+  expect ink.tones[lane_channel][7] == 200 and ink.tones.sum(it => it.sum()) == 200
 }
 
 test "the troupe inks a lone vessel fully, from end to end" {
