@@ -47,9 +47,10 @@ pub fn Place.stage(self) -> Stage {
   }
 }
 
-pub type Cell { pub readonly place: Place = :seat, pub readonly trips: Int = 0 }
+pub type Cell { pub readonly place: Place = :seat, pub readonly trips: Int = 0, pace: F64 }
 
-pub fn Cell.new() -> Cell { Cell {} }
+// Some cells are quicker on the road than others, so a volley spreads out along a vessel.
+pub fn Cell.new(number: Int) -> Cell { Cell { pace: 0.75 + F64(number * 7 % 11) * 0.05 } }
 
 pub fn Cell.advance(edit self, circuit: Circuit, edit usher: Usher, seconds: F64) {
   claim is_in_order((old @place).stage(), @place.stage())
@@ -63,7 +64,8 @@ pub fn Cell.advance(edit self, circuit: Circuit, edit usher: Usher, seconds: F64
     :parachute(from, progress) if progress < 1.0 =>
       @place = :parachute(from, min(progress + seconds / parachute_seconds, 1.0))
     :parachute(_, _) => @place = :seat
-    :road(road) if not road.is_at_end(circuit) => @place = :road(road.further(circuit, seconds))
+    :road(road) if not road.is_at_end(circuit) =>
+      @place = :road(road.further(circuit, seconds * @pace))
     :road(road) => {
       junction = circuit.traffic.links[road.stretch].to
       if junction == home {

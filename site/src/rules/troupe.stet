@@ -15,7 +15,7 @@ pub type Troupe { pub readonly cells: List<Cell>, usher: Usher }
 pub data Footprint { stretch: Int, segment: Int }
 
 pub fn Troupe.new() -> Troupe {
-  Troupe { cells: List.filled(troupe_size, Cell()), usher: Usher() }
+  Troupe { cells: List.filled_by(troupe_size, number => Cell(number)), usher: Usher() }
 }
 
 // How long the show has been running, in milliseconds.
