@@ -10,7 +10,7 @@ pub table Act | label: Str {
   shortcut    | "Fat shortcut"
 }
 
-const lion_strokes = lion_face() + mane() + lion_body() + drum(Point(236, 722), :teal)
+const lion_strokes = mane() + lion_face() + lion_body() + drum(Point(236, 722), :teal)
 const seal_strokes = seal_body() + ball(Point(902, 268)) + drum(Point(980, 722), :plum)
 
 const shortcut_strokes = [trace(Point(600, 236), :plum, 28, curve([(-56, 8), (0, -16), (58, 8)]))]
@@ -54,13 +54,13 @@ fn ruff(pigment: Pigment, radius: F64, twist: F64) -> List<Stroke> {
 
 fn lion_face() -> List<Stroke> {
   cheeks = curve([(0, -70), (44, -76), (72, -30), (66, 30), (34, 76), (0, 84)])
-  ears = curve([(40, -72), (58, -104), (92, -84), (70, -48)])
+  ears = curve([(32, -62), (50, -110), (98, -88), (62, -44)])
   brows = curve([(48, -38), (28, -48), (10, -34), (14, -4)])
   eyes = curve([(28, -24), (40, -24), (35, -12), (29, -22)])
   muzzle = curve([(0, 26), (2, 48), (26, 56), (40, 36)])
-  whiskers = [curve([(36, 20), (66, 10), (98, 14)]), curve([(50, 32), (74, 34), (96, 48)])]
-  mirrored(lion_head, :sepia, 5, eyes)
-    + mirrored(lion_head, :gold, 7, ears)
+  whiskers = [curve([(36, 20), (66, 10), (98, 14)]), curve([(38, 21), (70, 30), (96, 48)])]
+  mirrored(lion_head, :gold, 7, ears)
+    + mirrored(lion_head, :sepia, 5, eyes)
     + mirrored(lion_head, :orange, 3, brows)
     + mirrored(lion_head, :gold, 8, cheeks)
     + mirrored(lion_head, :sepia, 3.5, muzzle)
