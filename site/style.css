@@ -122,6 +122,11 @@ body {
 .printer input { width: 100%; font-size: 12.5px; text-overflow: ellipsis; }
 .printer button { width: 100%; }
 
+/* In a short window the panel scrolls past, and the poster stays in view. */
+@media (max-height: 640px) and (min-width: 641px) {
+  .poster { position: sticky; top: 16px; align-self: start; }
+}
+
 @media (max-aspect-ratio: 1), (max-width: 640px) {
   .circus { flex-direction: column; justify-content: start; gap: 12px; padding: 8px; }
   .poster { width: 100%; }

@@ -5,7 +5,7 @@ with test_tabs
 
 test "the poster fits the window, and is painted again when that's resized" {
   tab = open_circus()
-  for (width, height) in [(1280, 800), (390, 800), (1900, 700)] {
+  for (width, height) in [(1280, 800), (390, 800), (844, 390), (1900, 700)] {
     tab.resize(width, height)
     wait(400ms)
     poster = tab.bounding_box(css(".poster"))
