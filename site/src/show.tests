@@ -20,7 +20,7 @@ test "a fat shortcut drains a vessel, and Undo brings back the very same color" 
 
   draw_line(tab, 850, 300, 110, 2s)
   expect announcement(tab)
-    == "That highway gets 100% of the traffic. Scandalous! Watch the rest go pale."
+    == "That highway gets over 99% of the traffic. Scandalous! Watch the rest go pale."
   wait(5s)
   expect cross_section(tab)[0].g > 200
 

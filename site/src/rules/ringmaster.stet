@@ -36,12 +36,12 @@ pub fn on_drawing(poster: Poster, added: Int) -> Text {
   "That {gauge} gets {percent(flow)} of the traffic. {verdict}"
 }
 
-pub fn percent(flow: Int) -> Text {
-  if 0 < flow * 100 < whole_flow {
-    "under 1%"
-  } else {
-    "{(flow * 100 + whole_flow / 2) / whole_flow}%"
-  }
+fn percent(flow: Int) -> Text {
+  one = whole_flow / 100
+  if 0 < flow < one { return "under 1%" }
+  if whole_flow - one < flow < whole_flow { return "over 99%" }
+  "{(flow + one / 2) / one}%"
 }
 
-expect [0, 999, 1000, 49_500, whole_flow].map(percent) == ["0%", "under 1%", "1%", "50%", "100%"]
+expect [0, 999, 1000, 49_500].map(percent) == ["0%", "under 1%", "1%", "50%"]
+expect [99_000, 99_600, whole_flow].map(percent) == ["99%", "over 99%", "100%"]
