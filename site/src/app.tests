@@ -1,5 +1,5 @@
 import test_tabs { TestColor, css, wait }
-import ./gestures { color_on, open_circus }
+import ./gestures { color_on, draw_line, open_circus, vessel_count }
 
 with test_tabs
 
@@ -21,4 +21,22 @@ test "the hints show only while the poster is blank" {
   tab.click("Fat shortcut")
   wait(400ms)
   expect color_on(tab, "troupe", 120, 500).a == 0
+}
+
+test "the keys work again once you go from the banner's field back to drawing" {
+  tab = open_circus()
+  tab.type("Words on the banner", "Tonight only")
+  draw_line(tab, 100, 300, 300, 200ms)
+  expect vessel_count(tab) == 1
+  tab.press("ctrl+z")
+  tab.press("p")
+  expect vessel_count(tab) == 0 and tab.is_visible("Play")
+  expect tab.value("Words on the banner") == "Tonight only"
+}
+
+test "the page survives being prodded at random" {
+  set_time_limit(120s)
+  tab = open_circus()
+  tab.click("Seal")
+  tab.run_random_steps(30)
 }

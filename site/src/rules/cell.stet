@@ -82,9 +82,10 @@ pub fn Cell.advance(edit self, circuit: Circuit, edit usher: Usher, seconds: F64
 pub spec fn keeps_to_the_roads(before: Place, after: Place, circuit: Circuit) -> Bool {
   links = circuit.traffic.links
   match (before, after) {
-    (:road(a), :road(b)) => a.stretch == b.stretch or links[a.stretch].to == links[b.stretch].from
-    (:road(a), _) => links[a.stretch].to == home
-    (_, :road(b)) => links[b.stretch].from == circuit.traffic.cannon
+    (:road(a), :road(b)) => a.stretch == b.stretch
+      or (links.get(a.stretch) is some(entered) and links.get(b.stretch)?.from == entered.to)
+    (:road(a), _) => links.get(a.stretch)?.to == home
+    (_, :road(b)) => links.get(b.stretch)?.from == circuit.traffic.cannon
     else => true
   }
 }

@@ -1,5 +1,5 @@
 // The poster and the troupe together. The page can change them only through these methods.
-import ./cell { is_carried_over, is_in_order }
+import ./cell { is_carried_over, is_in_order, keeps_to_the_roads }
 import ./poster { Change, Poster }
 import ./stroke { Stroke }
 import ./troupe { Troupe }
@@ -38,6 +38,10 @@ pub fn Circus.reopen(edit self, strokes: [Stroke]) {
 pub fn Circus.advance(edit self, milliseconds: Int) {
   claim every i, cell in old @troupe.cells {
     is_in_order(cell.place.stage(), @troupe.cells[i].place.stage())
+  }
+
+  claim every i, cell in old @troupe.cells {
+    keeps_to_the_roads(cell.place, @troupe.cells[i].place, @poster.circuit)
   }
 
   footprints = @troupe.advance(@poster.circuit, milliseconds)

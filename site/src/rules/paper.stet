@@ -8,9 +8,8 @@ pub const border = 44.0
 pub const ring_center = Point(600, 500)
 pub const ring_radius = 172.0
 
-// The cannon fires from here, and the veins all lead back to the gate.
+// The cannon fires from here.
 pub const muzzle = ring_center + Point(0, -112)
-pub const gate = ring_center + Point(0, ring_radius)
 
 pub fn is_in_ring(point: Point) -> Bool { point.distance(ring_center) < ring_radius }
 

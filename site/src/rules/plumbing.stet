@@ -5,7 +5,7 @@ import ./paper
 import ./point { Point, arc }
 import ./stroke { Pigment, Stroke, spacing }
 
-// The first two junctions. The rest are numbered as they're made.
+// The first two junctions. The gate is at the foot of the ring, where all the veins come home.
 pub const gate = 0
 pub const cannon = 1
 

@@ -25,7 +25,7 @@ test "a stroke with both ends on a vessel is a bypass, unless they're too close 
 
 test "channels that share a junction meet at one place" (doodles: List<Doodle>) {
   var places = Map<Int, Point>()
-  places[gate] = paper.gate
+  places[gate] = paper.ring_center + Point(0, paper.ring_radius)
   places[cannon] = paper.muzzle
   for channel in Plumbing(strokes_of(doodles)).channels {
     for index, junction in channel.junctions {

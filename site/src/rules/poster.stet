@@ -35,6 +35,9 @@ pub fn Poster.can_undo(self) -> Bool { @history.can_undo() }
 pub fn Poster.can_redo(self) -> Bool { @history.can_redo() }
 
 pub fn Poster.apply(edit self, change: Change) {
+  claim if change is :draw(strokes) { identical(@strokes, old @strokes + strokes) }
+  claim if change is :clear { @strokes.is_empty() }
+
   var sheet = Sheet { strokes: @strokes, ink: @ink }
   match change {
     :draw(strokes) => {
