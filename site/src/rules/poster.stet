@@ -75,12 +75,7 @@ pub fn undo_is_exact(edit poster: Poster, change: Change, frames: [(List<Footpri
   claim identical(poster.ink, old poster.ink)
 
   poster.apply(change)
-  spec history = poster.history
-  for (footprints, milliseconds) in frames {
-    invariant identical(poster.history, history)
-
-    _ = poster.advance(footprints, milliseconds)
-  }
+  for (footprints, milliseconds) in frames { _ = poster.advance(footprints, milliseconds) }
 
   poster.apply(:undo)
 }

@@ -58,11 +58,8 @@ pub fn Traffic.new(empty: [Link], cannon: Size) -> Traffic {
   var links: List<Link> = empty
   var junction = cannon
   while junction > home {
-    invariant 0 <= junction <= cannon and links.size == empty.size
-    invariant every i in 0..empty.size {
-      links[i].from == empty[i].from and links[i].to == empty[i].to
-    }
-
+    // Working downhill, each junction that's done stays balanced, since nothing later leads into
+    // it.
     invariant every done in junction + 1..cannon { inflow(links, done) == outflow(links, done) }
     invariant junction == cannon or outflow(links, cannon) == whole_flow
 
@@ -121,6 +118,7 @@ proof fn uphill_is_untouched(before: [Link], after: [Link], junction: Int, other
   claim other == junction or outflow(after, other) == outflow(before, other)
 }
 
+// If every junction balances, the whole flow passes each level on its way down.
 proof fn all_descends(links: [Link], cannon: Int, junction: Int) {
   require 0 <= junction < cannon and links.all(link => link.from <= cannon)
   require outflow(links, cannon) == whole_flow

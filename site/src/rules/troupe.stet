@@ -45,9 +45,6 @@ pub fn Troupe.advance(edit self, circuit: Circuit, milliseconds: Int) -> List<Fo
   var footprints = List<Footprint>()
   for i in 0..troupe_size {
     invariant every j in i..troupe_size { identical(@cells[j], (old @cells)[j]) }
-    invariant every j in 0..i {
-      keeps_to_the_roads((old @cells)[j].place, @cells[j].place, circuit)
-    }
 
     before = copy @cells[i].place
     @cells[i].advance(circuit, edit @usher, F64(milliseconds) / 1000.0)
