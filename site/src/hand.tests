@@ -52,3 +52,23 @@ test "an interrupted touch draws nothing, and a second finger doesn't steal the 
   tab.finger_up()
   expect vessel_count(tab) == 1
 }
+
+test "cells are seen in the busy vessel, and hardly ever in its starved twin" {
+  tab = open_circus()
+  draw_line(tab, 100, 700, 200, 3s)
+  draw_line(tab, 100, 780, 200, 100ms)
+  wait(9s)
+  covered = [700.0, 780.0].map(y => {
+    List.filled_by(20, i => color_on(tab, "troupe", 125.0 + F64(i) * 8.0, y)).count(it => it.a > 0)
+  })
+
+  expect covered[0] >= 8 and covered[1] <= 2
+}
+
+test "a hairline blushes with dark cuts on a pale wash" {
+  tab = open_circus()
+  draw_line(tab, 100, 300, 300, 100ms)
+  wait(8s)
+  greens = List.filled_by(12, i => color_on(tab, "drawing", 200.0 + F64(i), 321).g)
+  expect greens.any(green => green > 210) and greens.any(green => green < 180)
+}

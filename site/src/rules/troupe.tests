@@ -49,3 +49,21 @@ test "when the last vessel goes, its passengers parachute to their seats" {
   expect troupe.count_in(:drawing) == 0
   expect troupe.cells.count(it => it.place is :seat) == passengers
 }
+
+test "a new vessel shares with its equal from the start, and doesn't make up for lost time" {
+  strokes = [line(100, 200, 400, 200), line(100, 300, 400, 300)]
+  (before, after) = (Circuit(strokes[..1]), Circuit(strokes))
+  var troupe = Troupe()
+  run(edit troupe, before, 30)
+  troupe.reroute(before, after)
+  run(edit troupe, after, 8)
+
+  var riders = Map<Int, Int>()
+  for cell in troupe.cells {
+    if cell.place is :road(road) and after.channels[road.channel].kind is :vessel(_) {
+      riders.get_or_insert(road.channel, 0) += 1
+    }
+  }
+
+  expect riders.size == 2 and riders.all((_, count) => count * 5 > riders.values().sum() * 2)
+}
