@@ -1,4 +1,4 @@
-import ./samples { Doodle, line, strokes_of }
+import ./samples { Board, Doodle, line, strokes_of }
 import ./traffic { whole_flow }
 
 fn percents(strokes: [Stroke]) -> List<Int> {
@@ -30,7 +30,7 @@ test "a fat branch starves the trunk below it, and floods the trunk above" {
 test "on any poster, each stretch carries what its pressures drive through it" (
   doodles: List<Doodle>,
 ) {
-  circuit = Circuit(strokes_of(doodles))
+  circuit = Circuit(strokes_of(doodles, each(Board.all)))
   currents = circuit.stretches.map(it => {
     (it.pressures.0 - it.pressures.1) * pipe_of(it, circuit.channels[it.channel]).conductance
   })
@@ -46,7 +46,7 @@ test "on any poster, each stretch carries what its pressures drive through it" (
 }
 
 test "there's no way from the cannon to a vein but through a drawn vessel" (doodles: List<Doodle>) {
-  circuit = Circuit(strokes_of(doodles))
+  circuit = Circuit(strokes_of(doodles, each(Board.all)))
   kinds = circuit.stretches.map(it => circuit.channels[it.channel].kind)
   for i, link in circuit.traffic.links {
     expect (link.from == circuit.traffic.cannon) == (kinds[i] is :flight)

@@ -1,4 +1,4 @@
-import ./samples { Doodle, line, strokes_of }
+import ./samples { Board, Doodle, line, strokes_of }
 
 type Step = draw(Doodle) | clear | undo | redo | watch
 
@@ -7,6 +7,7 @@ fn looks_the_same(a: Poster, b: Poster) -> Bool {
 }
 
 test "Undo and Redo match two stacks of whole posters, while the cells run" (steps: [Step; 14]) {
+  board = each(Board.all)
   var circus = Circus([])
   var past = List<Poster>(), future = List<Poster>()
   for step in steps {
@@ -14,7 +15,9 @@ test "Undo and Redo match two stacks of whole posters, while the cells run" (ste
     match step {
       :watch => for _ in 0..15 { circus.advance(300) }
       :draw(_) | :clear => {
-        circus.apply(if step is :draw(doodle) { :draw(strokes_of([doodle])) } else { :clear })
+        circus.apply(
+          if step is :draw(doodle) { :draw(strokes_of([doodle], board)) } else { :clear }
+        )
         past.push(before)
         future.clear()
       }

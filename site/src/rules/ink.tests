@@ -35,3 +35,17 @@ test "a fat shortcut drains a vessel that it doesn't even touch" {
   expect ink.tones[lane_channel].all(tone => tone < 100)
   expect ink == Ink.settled(circuit)
 }
+
+test "a vessel is inked fully under the ring, up to its edge or the gate, and along the border" {
+  stroke = each(
+    line(380, 500, 820, 500),
+    line(308, 500, 428, 500),
+    line(600, 792, 600, 672),
+    line(600, 328, 600, 208),
+    line(44, 44, 44, 400),
+  )
+  circuit = Circuit([stroke])
+  var ink = Ink(circuit)
+  run(edit ink, circuit, 15)
+  expect ink.tones[lane_channel] == List.filled(stroke.dabs.size - 1, full_tone)
+}

@@ -148,7 +148,8 @@ fn bend(edit points: [Point], end: Int, target: Point) {
   shift = target - points[end]
   span = F64(min(points.size - 1, 8))
   for i in 0..points.size {
-    points[i] += shift * max(1.0 - F64((i - end).abs()) / span, 0.0)
+    pull = max(1.0 - F64((i - end).abs()) / span, 0.0)
+    points[i] = paper.kept_inside_border(points[i] + shift * pull)
   }
 }
 

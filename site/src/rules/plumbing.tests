@@ -1,4 +1,4 @@
-import ./samples { Doodle, line, strokes_of }
+import ./samples { Board, Doodle, line, strokes_of }
 
 const trunk = line(100, 200, 400, 200)
 
@@ -27,7 +27,7 @@ test "channels that share a junction meet at one place" (doodles: List<Doodle>) 
   var places = Map<Int, Point>()
   places[gate] = paper.ring_center + Point(0, paper.ring_radius)
   places[cannon] = paper.muzzle
-  for channel in Plumbing(strokes_of(doodles)).channels {
+  for channel in Plumbing(strokes_of(doodles, each(Board.all))).channels {
     for index, junction in channel.junctions {
       point = channel.points[index]
       expect places.get_or_insert(junction, point).distance(point) < 0.001
@@ -36,7 +36,48 @@ test "channels that share a junction meet at one place" (doodles: List<Doodle>) 
 }
 
 test "a new stroke moves no earlier channel" (doodles: List<Doodle>) {
-  strokes = strokes_of(doodles)
+  strokes = strokes_of(doodles, each(Board.all))
   after = Plumbing(strokes + [line(100, 300, 280, 420)])
-  for i, channel in Plumbing(strokes).channels { expect after.channels[i].points == channel.points }
+  for count in [strokes.size / 2, strokes.size] {
+    for i, channel in Plumbing(strokes[..count]).channels {
+      expect after.channels[i].points == channel.points and after.channels[i].kind == channel.kind
+    }
+  }
+}
+
+test "vessels and veins stay inside the border" (doodles: List<Doodle>) {
+  for channel in Plumbing(strokes_of(doodles, each(Board.all))).channels {
+    if channel.kind is :flight { continue }
+    for point in channel.points {
+      expect paper.kept_inside_border(point).distance(point) < 0.001
+    }
+  }
+}
+
+test "a stroke along the border isn't pushed over it, when its end is pulled onto a vessel" {
+  strokes = strokes_of(
+    [Doodle { from: 0, via: 1, to: 0, width: 12 }, Doodle { from: 1, via: 0, to: 10, width: 0 }],
+    :border,
+  )
+  vessel = Plumbing(strokes).channels.last() else panic("there's a vessel")
+  expect vessel.points.last()?.y == paper.border
+  expect vessel.points.all(point => point.y >= paper.border)
+}
+
+test "each stroke makes one vessel, no further from it than an end can reach" (
+  doodles: List<Doodle>,
+) {
+  strokes = strokes_of(doodles, each(Board.all))
+  vessels = Plumbing(strokes).channels.filter(it => it.kind is :vessel(_))
+  expect vessels.map(it => it.widths) == strokes.map(it => it.dabs.map(dab => dab.width))
+
+  // An end reaches 9 to a wall, and the widest vessel's middle is 14 past that.
+  for i, stroke in strokes {
+    for j, dab in stroke.dabs { expect dab.at.distance(vessels[i].points[j]) <= 23.001 }
+  }
+}
+
+test "a stroke that tunnels under the ring joins nothing on its way" {
+  tunnel = Plumbing([line(380, 500, 820, 500)]).channels.last() else panic("there's a vessel")
+  expect tunnel.points.any(paper.is_in_ring) and tunnel.junctions.size == 2
 }

@@ -1,5 +1,6 @@
 // Strokes for the other tests to draw with.
 import ./brush { Brush }
+import ./paper
 import ./point { Point }
 import ./stroke { Stroke }
 
@@ -9,16 +10,52 @@ pub fn line(x1: F64, y1: F64, x2: F64, y2: F64, width: F64 = 8.0) -> Stroke {
   brush.stroke() else panic("the line is too short")
 }
 
-// Generated strokes run between the pegs of a small grid, so that they often meet, cross and loop.
+// Generated strokes run between the twelve pegs of a board, so that they often meet, cross and
+// loop.
+pub type Board = grid | ring | border | both_sides
 pub type Peg = Int where 0 <= it < 12
 pub data Doodle { from: Peg, via: Peg, to: Peg, width: u8 }
 
-fn place_of(peg: Peg) -> Point { Point(F64(100 + peg % 4 * 60), F64(300 + peg / 4 * 60)) }
+// The first four are exactly on the ring's edge, at its sides, the gate and the top. Then come
+// some that are just off the edge, the ring's center, and some that are clear of it.
+const ring_pegs = [
+  Point(428, 500), Point(772, 500), Point(600, 672), Point(600, 328), Point(427, 508),
+  Point(722, 622), Point(479, 379), Point(606, 673), Point(600, 500), Point(380, 500),
+  Point(820, 500), Point(600, 720),
+]
 
-pub fn strokes_of(doodles: [Doodle]) -> List<Stroke> {
+// The corners and sides of the border, and some places that are near enough to join a line on it.
+const border_pegs = [
+  Point(44, 44), Point(300, 44), Point(44, 300), Point(1156, 44), Point(1156, 856), Point(44, 856),
+  Point(900, 856), Point(1156, 600), Point(150, 60), Point(160, 44), Point(60, 60),
+  Point(1140, 700),
+]
+
+fn Board.place_of(self, peg: Peg) -> Point {
+  match self {
+    :grid => Point(F64(100 + peg % 4 * 60), F64(300 + peg / 4 * 60))
+    :ring => ring_pegs[peg]
+    :border => border_pegs[peg]
+    :both_sides => Point([300.0, 800.0, 400.0, 900.0][peg % 4], F64(280 + peg / 4 * 220))
+  }
+}
+
+pub fn strokes_of(doodles: [Doodle], board: Board) -> List<Stroke> {
   doodles.filter_map(doodle => {
-    var brush = Brush(:teal, place_of(doodle.from), 0.0)
-    for peg in [doodle.via, doodle.to] { brush.line_to(place_of(peg), F64(doodle.width)) }
+    var brush = Brush(:teal, board.place_of(doodle.from), 0.0)
+    for peg in [doodle.via, doodle.to] { brush.line_to(board.place_of(peg), F64(doodle.width)) }
     brush.stroke()
   })
+}
+
+fn points_between(from: Peg, to: Peg, board: Board) -> List<Point> {
+  strokes_of([Doodle { from, via: to, to, width: 8 }], board)[0].dabs.map(dab => dab.at)
+}
+
+test "the boards have strokes under the ring, from its edge, along the border and on each side" {
+  tunnel = points_between(0, 10, :ring)
+  expect tunnel[0].distance(paper.ring_center) == paper.ring_radius and tunnel.any(paper.is_in_ring)
+  expect points_between(0, 3, :border).all(point => point.y == paper.border)
+  expect points_between(2, 10, :both_sides).all(point => point.x < 428.0)
+  expect points_between(1, 9, :both_sides).all(point => point.x > 772.0)
 }

@@ -1,4 +1,4 @@
-import ./samples { Doodle, line, strokes_of }
+import ./samples { Board, Doodle, line, strokes_of }
 
 fn run(edit troupe: Troupe, circuit: Circuit, seconds: Int) {
   for _ in 0..seconds * 10 { _ = troupe.advance(circuit, 100) }
@@ -27,15 +27,40 @@ test "a cell leaves the cannon full, and comes home spent" {
   expect loads.size == 2 and loads.has((true, "1.00")) and loads.has((false, "0.00"))
 }
 
-test "nobody is stranded, whatever is drawn or taken away" (doodles: [Doodle; 5], kept: u8) {
-  strokes = [line(100, 300, 280, 300)] + strokes_of(doodles)
-  (before, after) = (Circuit(strokes), Circuit(strokes[..1 + Int(kept) % strokes.size]))
+// How long it takes for every cell to get home after the poster changes. It gives up at `limit`.
+fn seconds_to_get_home(before: Circuit, after: Circuit, limit: Int) -> Int? {
   var troupe = Troupe()
   run(edit troupe, before, 9)
   troupe.reroute(before, after)
   trips = troupe.cells.map(it => it.trips)
-  for _ in 0..80 { _ = troupe.advance(after, 1000) }
-  for i, cell in troupe.cells { expect cell.trips > trips[i] }
+  for second in 1..=limit {
+    _ = troupe.advance(after, 1000)
+    if List.filled_by(troupe_size, i => troupe.cells[i].trips > trips[i]).all(it => it) {
+      return second
+    }
+  }
+
+  none
+}
+
+const crossbar = line(100, 300, 280, 300)
+
+test "nobody is stranded, whatever is drawn or taken away" (doodles: [Doodle; 5], kept: u8) {
+  board = each(Board.all)
+  strokes = [crossbar] + strokes_of(doodles, board)
+  left = strokes[..1 + Int(kept) % strokes.size]
+
+  // The other boards have far longer strokes, and the slowest cell passes 9.75 dabs a second.
+  walk = if board == :grid { 0 } else { left.sum(stroke => stroke.dabs.size) / 10 }
+  expect seconds_to_get_home(Circuit(strokes), Circuit(left), 80 + walk) is not none
+}
+
+test "a cell that takes the long way round the border is slow, but gets home" {
+  doodles = [(3, 4, 0, 0), (0, 2, 1, 0), (4, 0, 2, 0), (0, 3, 2, 0), (7, 0, 4, 20)].map(
+    ((from, via, to, width)) => Doodle { from, via, to, width: u8(width) }
+  )
+  circuit = Circuit([crossbar] + strokes_of(doodles, :border))
+  expect seconds_to_get_home(circuit, circuit, 120) is some(81..=90)
 }
 
 test "when the last vessel goes, its passengers parachute to their seats" {
