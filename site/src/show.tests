@@ -1,4 +1,4 @@
-import test_tabs { BrowserTab, TestColor, wait }
+import test_tabs { BrowserTab, TestColor, becomes_true, wait }
 import ./rules/samples { line }
 import ./gestures {
   color_on, crimson, draw_line, open_circus, point_to, announcement, vessel_count,
@@ -124,4 +124,50 @@ test "a full poster refuses a stroke, until something is undone" {
   tab.click("Fat shortcut")
   wait(1s)
   expect vessel_count(tab) == 200 and tab.is_disabled("Fat shortcut")
+}
+
+// A lane along y = 300, with 190 hairlines across the ring from it. That many dabs make the drawing
+// rest for 16 frames after each repaint. Here a second has five, and each click or wait adds three.
+fn open_crowded() -> BrowserTab {
+  crowd = List.filled_by(190, i => line(F64(776 + i * 2), 200, F64(776 + i * 2), 560, width: 2.2))
+  tab = open_circus()
+  strokes = [line(100, 300, 400, 300, width: 8.0)] + crowd
+  tab.store(:local, "poster", json.encode(Saved { strokes }))
+  wait(400ms)
+  tab
+}
+
+test "a crowded poster shows its old color at once after Undo, though its repaints are resting" {
+  set_time_limit(120s)
+  tab = open_crowded()
+  before = cross_section(tab)
+  expect before[0] == crimson
+
+  // This stops waiting just after a repaint, so the next rest has only begun.
+  tab.click("Fat shortcut")
+  expect becomes_true(6s, () => cross_section(tab)[0] != crimson)
+  expect color_on(tab, "drawing", 600, 230).a == 255
+  tab.click("Pause")
+  tab.click("Undo")
+  expect cross_section(tab) == before and color_on(tab, "drawing", 600, 230).a == 0
+  wait(3s)
+  expect cross_section(tab) == before
+}
+
+test "a crowded poster catches up with color that changed during a rest, and Redo brings that back" {
+  set_time_limit(120s)
+  tab = open_crowded()
+  before = cross_section(tab)
+  tab.click("Fat shortcut")
+  wait(1s)
+  tab.click("Pause")
+  stale = cross_section(tab)
+  wait(3s)
+  drained = cross_section(tab)
+  expect drained != stale and drained != before
+
+  tab.click("Undo")
+  expect cross_section(tab) == before
+  tab.click("Redo")
+  expect cross_section(tab) == drained
 }
