@@ -19,12 +19,13 @@ It's a web page written in Stet, whose pages are experimental. It has been tried
 - **Click a cell** and a spotlight follows it, in slow motion through the heart and lungs. Escape or
   a click on bare paper brings the lights up. P pauses the show.
 - **Undo** (Ctrl or ⌘ Z) reels in the last vessel, and its passengers parachute to their seats. Add
-  Shift to redo. A ready-made act is one step, and so is Clear.
+  Shift to redo. A ready-made act is one step, and so is Clear. Undo remembers the last 1,000 steps.
 - **Save poster** downloads a 2400 × 1800 PNG, with your own words on the banner.
 
 The browser keeps your strokes, and its tabs share them. After a reload or another tab's change, the
 poster has the color that it would have settled at, and Undo goes back a stroke at a time, to the
-settled color of each. A poster holds 200 strokes, or about 60 times its own width of line.
+settled color of each. The earlier steps are forgotten then, so **a Clear can no longer be undone,**
+and there's nothing to redo. A poster holds 200 strokes, or about 60 times its own width of line.
 
 ## The rules it keeps
 
@@ -49,5 +50,5 @@ these, which might have fitted:
 
 - extra/zoomable, since it pans by dragging, and here a drag draws.
 - widgets/toasts, since the ringmaster remarks on every stroke, and toasts would pile up.
-- widgets/dialog, since Clear can be undone and so needs no question.
+- widgets/dialog, since a Clear by mistake can be undone on the spot, and so needs no question.
 - extra/data_table, since the roll call is four steps in a fixed order, and not data to sort.

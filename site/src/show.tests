@@ -85,6 +85,29 @@ test "a reload keeps the poster and its banner, and Undo still works" {
   expect cross_section(tab) == before
 }
 
+test "after a reload, an act is undone a stroke at a time, and Redo and a Clear are forgotten" {
+  tab = open_circus()
+  for button in ["Seal", "Fat shortcut", "Undo"] { tab.click(button) }
+  expect tab.is_enabled("Redo")
+  tab.reload()
+  expect tab.is_disabled("Redo")
+  tab.click("Undo")
+  expect vessel_count(tab) == 13
+  tab.click("Clear")
+  expect tab.is_enabled("Undo")
+  tab.reload()
+  expect vessel_count(tab) == 0 and tab.is_disabled("Undo")
+}
+
+test "only the tab that cleared the poster can undo that" {
+  (first, second) = (open_circus(), open_circus())
+  first.click("Seal")
+  second.click("Clear")
+  expect vessel_count(first) == 0 and first.is_disabled("Undo")
+  second.click("Undo")
+  expect vessel_count(first) == 14
+}
+
 test "two tabs share one poster, even while its cells are out" {
   (first, second) = (open_circus(), open_circus())
   first.click("Seal")

@@ -43,3 +43,21 @@ test "a reopened poster is undone a stroke at a time, to the color that it had s
   circus.apply(:undo)
   expect circus.poster.circuit.is_blank() and not circus.poster.can_undo()
 }
+
+test "Undo reaches back exactly 1,000 steps, and Redo comes all the way forward" {
+  var circus = Circus([])
+  dashes = List.filled_by(501, i => line(F64(100 + i), 200, F64(115 + i), 200))
+  for stroke in dashes {
+    circus.apply(:draw([stroke]))
+    circus.apply(:clear)
+  }
+
+  // That's step 1,003, so the first three are forgotten.
+  circus.apply(:draw(dashes[..2]))
+  for _ in 0..999 { circus.apply(:undo) }
+  expect circus.poster.can_undo()
+  circus.apply(:undo)
+  expect circus.poster.strokes == [dashes[1]] and not circus.poster.can_undo()
+  for _ in 0..1000 { circus.apply(:redo) }
+  expect circus.poster.strokes == dashes[..2] and not circus.poster.can_redo()
+}
