@@ -1,6 +1,6 @@
 // The poster and the troupe together. The page can change them only through these methods.
 import ./cell { is_carried_over, is_in_order, keeps_to_the_roads }
-import ./poster { Change, Poster }
+import ./poster { Change, Poster, differ_only_in_ink, is_changed_by }
 import ./stroke { Stroke }
 import ./troupe { Troupe }
 
@@ -16,6 +16,8 @@ pub fn Circus.new(strokes: [Stroke]) -> Circus {
 }
 
 pub fn Circus.apply(edit self, change: Change) {
+  claim is_changed_by(change, old @poster, @poster)
+  claim @edition > old @edition
   claim every i, cell in old @troupe.cells { @troupe.cells[i].place.stage() == cell.place.stage() }
   claim every i, cell in old @troupe.cells {
     is_carried_over(cell.place, @troupe.cells[i].place, @poster.circuit)
@@ -29,6 +31,8 @@ pub fn Circus.apply(edit self, change: Change) {
 
 // Puts up a different poster. Whoever is out on the old one goes home.
 pub fn Circus.reopen(edit self, strokes: [Stroke]) {
+  claim @poster.is_reopened_with(strokes)
+  claim @edition > old @edition
   claim every i, cell in old @troupe.cells { @troupe.cells[i].place.stage() == cell.place.stage() }
 
   @apply(:clear)
@@ -36,6 +40,7 @@ pub fn Circus.reopen(edit self, strokes: [Stroke]) {
 }
 
 pub fn Circus.advance(edit self, milliseconds: Int) {
+  claim differ_only_in_ink(old @poster, @poster)
   claim every i, cell in old @troupe.cells {
     is_in_order(cell.place.stage(), @troupe.cells[i].place.stage())
   }

@@ -1,12 +1,12 @@
 // A poster's strokes, flow and color, with Undo and Redo.
-import extra/undo
 import ./circuit { Circuit }
+import ./history { History, max_steps }
 import ./ink { Ink }
 import ./stroke { Stroke }
 import ./troupe { Footprint }
 
 // What Undo brings back. A sheet from before the page was opened has no record of its ink.
-data Sheet { strokes: List<Stroke>, ink: Ink? }
+pub type Sheet { strokes: List<Stroke>, ink: Ink? }
 
 pub type Change = draw(List<Stroke>) | clear | undo | redo
 
@@ -14,15 +14,16 @@ pub type Poster {
   pub readonly strokes: List<Stroke>,
   pub readonly circuit: Circuit,
   pub readonly ink: Ink,
-  history: undo.History<Sheet>,
+  pub readonly history: History<Sheet>,
 }
   // The flow depends on the strokes alone, and not on how the poster came to have them.
   claim identical(@circuit, Circuit(@strokes))
-  claim @history.max_steps > 0
 
 // A poster that was drawn some time ago, and can be undone a stroke at a time.
 pub fn Poster.new(strokes: [Stroke]) -> Poster {
-  var history = undo.History<Sheet>.new()
+  claim result.is_reopened_with(strokes)
+
+  var history = History<Sheet>()
   for count in 0..strokes.size {
     history.record(Sheet { strokes: strokes[..count], ink: none })
   }
@@ -31,14 +32,13 @@ pub fn Poster.new(strokes: [Stroke]) -> Poster {
   Poster { strokes, ink: Ink.settled(circuit), circuit, history }
 }
 
-pub fn Poster.can_undo(self) -> Bool { @history.can_undo() }
-pub fn Poster.can_redo(self) -> Bool { @history.can_redo() }
+pub fn Poster.can_undo(self) -> Bool { not @history.past.is_empty() }
+pub fn Poster.can_redo(self) -> Bool { not @history.future.is_empty() }
 
 pub fn Poster.apply(edit self, change: Change) {
-  claim if change is :draw(strokes) { identical(@strokes, old @strokes + strokes) }
-  claim if change is :clear { @strokes.is_empty() }
+  claim is_changed_by(change, old self, self)
 
-  var sheet = Sheet { strokes: @strokes, ink: @ink }
+  sheet = Sheet { strokes: @strokes, ink: @ink }
   match change {
     :draw(strokes) => {
       @history.record(sheet)
@@ -50,8 +50,8 @@ pub fn Poster.apply(edit self, change: Change) {
       @history.record(sheet)
       @turn_to(Sheet { strokes: [], ink: none })
     }
-    :undo => if @history.undo(edit sheet) { @turn_to(sheet) }
-    :redo => if @history.redo(edit sheet) { @turn_to(sheet) }
+    :undo => if @history.undo(sheet) is some(earlier) { @turn_to(earlier) }
+    :redo => if @history.redo(sheet) is some(later) { @turn_to(later) }
   }
 }
 
@@ -66,16 +66,59 @@ pub fn Poster.advance(edit self, footprints: [Footprint], milliseconds: Int) -> 
   @ink.advance(@circuit, footprints, milliseconds)
 }
 
-// Draw or clear, let the cells run for as long as you like, and undo. All is as it was. Nothing
-// calls this function, which is here to be proved.
-pub fn undo_is_exact(edit poster: Poster, change: Change, frames: [(List<Footprint>, Int)]) {
-  require change is :draw(_) | :clear
-  claim identical(poster.strokes, old poster.strokes)
-  claim identical(poster.circuit, old poster.circuit)
-  claim identical(poster.ink, old poster.ink)
+pub spec fn is_changed_by(change: Change, before: Poster, after: Poster) -> Bool {
+  (was, now) = (before.history, after.history)
+  match change {
+    :draw(strokes) =>
+      identical(after.strokes, before.strokes + strokes) and is_new_step(before, after)
+    :clear => after.strokes.is_empty() and is_new_step(before, after)
+    :undo if was.past.is_empty() => identical(after, before)
+    :undo => is_taken_off(after, was.past, now.past) and is_put_on(before, was.future, now.future)
+    :redo if was.future.is_empty() => identical(after, before)
+    :redo => is_taken_off(after, was.future, now.future) and is_put_on(before, was.past, now.past)
+  }
+}
 
-  poster.apply(change)
-  for (footprints, milliseconds) in frames { _ = poster.advance(footprints, milliseconds) }
+pub spec fn Poster.is_reopened_with(self, strokes: [Stroke]) -> Bool {
+  past = @history.past
+  identical(@strokes, strokes)
+    and identical(@ink, Ink.settled(@circuit))
+    and @history.future.is_empty()
+    and past.size == min(strokes.size, max_steps)
+    and every i, sheet in past {
+      sheet.ink is none and identical(sheet.strokes, strokes[..strokes.size - past.size + i])
+    }
+}
 
-  poster.apply(:undo)
+pub spec fn differ_only_in_ink(a: Poster, b: Poster) -> Bool {
+  identical(a.strokes, b.strokes)
+    and identical(a.circuit, b.circuit)
+    and identical(a.history, b.history)
+}
+
+spec fn is_new_step(before: Poster, after: Poster) -> Bool {
+  past = before.history.past
+  kept = past[if past.size == max_steps { 1 } else { 0 }..]
+  is_put_on(before, kept, after.history.past) and after.history.future.is_empty()
+}
+
+// Whether a pile of sheets has gained a copy of the poster, and is otherwise the same.
+spec fn is_put_on(poster: Poster, pile: [Sheet], taller: [Sheet]) -> Bool {
+  taller.last() is some(top)
+    and top.is_copy_of(poster)
+    and identical(taller[..taller.size - 1], pile)
+}
+
+// Whether a pile has lost just its top sheet, and the poster shows that.
+spec fn is_taken_off(poster: Poster, pile: [Sheet], shorter: [Sheet]) -> Bool {
+  pile.last() is some(top) and top.is_shown_by(poster) and identical(pile[..pile.size - 1], shorter)
+}
+
+pub spec fn Sheet.is_copy_of(self, poster: Poster) -> Bool {
+  @ink is not none and @is_shown_by(poster)
+}
+
+spec fn Sheet.is_shown_by(self, poster: Poster) -> Bool {
+  identical(@strokes, poster.strokes)
+    and identical(poster.ink, @ink else Ink.settled(poster.circuit))
 }
