@@ -28,8 +28,11 @@ pub type Circuit {
   pub readonly traffic: Traffic,
 }
   claim @stretches.size == @traffic.links.size
+  claim every channel in @channels { channel.has_its_widths() }
 
 pub fn Circuit.new(strokes: [Stroke]) -> Circuit {
+  claim Plumbing(strokes) returns _ and identical(result.channels, Plumbing(strokes).channels)
+
   if strokes.is_empty() {
     return Circuit { channels: [], stretches: [], traffic: Traffic([], home) }
   }

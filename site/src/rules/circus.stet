@@ -39,7 +39,7 @@ pub fn Circus.reopen(edit self, strokes: [Stroke]) {
   @poster = Poster(strokes)
 }
 
-pub fn Circus.advance(edit self, milliseconds: Int) {
+pub fn Circus.advance(edit self, milliseconds: Size) {
   claim differ_only_in_ink(old @poster, @poster)
   claim every i, cell in old @troupe.cells {
     is_in_order(cell.place.stage(), @troupe.cells[i].place.stage())

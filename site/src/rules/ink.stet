@@ -1,5 +1,6 @@
 // The color on the paper. Cells lay it down, and it fades to whatever their traffic can keep up.
 import ./circuit { Circuit }
+import ./plumbing { Channel }
 import ./traffic { whole_flow }
 import ./troupe { Footprint }
 
@@ -17,9 +18,34 @@ pub type Ink {
   // The deepest tone that each stretch's traffic keeps up.
   limits: List<Int>,
 }
+  claim every tones in @tones {
+    every tone in tones { 0 <= tone <= full_tone }
+  }
+  claim every limit in @limits { 0 <= limit <= full_tone }
+
+// Whether there's a tone for each segment of each vessel, and for nothing else.
+pub spec fn Ink.fits(self, circuit: Circuit) -> Bool {
+  @limits.size == circuit.stretches.size and has_tones_for(circuit.channels, @tones)
+}
+
+spec fn has_tones_for(channels: [Channel], tones: [List<Int>]) -> Bool {
+  tones.size == channels.size and every i, channel in channels {
+    tones[i].size == if channel.kind is :vessel(_) { channel.points.size - 1 } else { 0 }
+  }
+}
+
+// Whether this has just the color of `earlier`, and any further channels are bare.
+pub spec fn Ink.adds_nothing_to(self, earlier: Ink) -> Bool {
+  earlier.tones.is_prefix_of(@tones) and every i in earlier.tones.size..@tones.size {
+    every tone in @tones[i] { tone == 0 }
+  }
+}
 
 // Bare paper.
 pub fn Ink.new(circuit: Circuit) -> Ink {
+  claim result.fits(circuit)
+  claim every tones in result.tones { tones.all(tone => tone == 0) }
+
   Ink {
     tones: circuit.channels.map(channel => List.filled(max(channel.widths.size - 1, 0), 0)),
     limits: List.filled_by(circuit.stretches.size, stretch => limit_of(circuit, stretch)),
@@ -28,6 +54,8 @@ pub fn Ink.new(circuit: Circuit) -> Ink {
 
 // The color that a poster comes to, if it's left alone.
 pub fn Ink.settled(circuit: Circuit) -> Ink {
+  claim result.fits(circuit)
+
   var ink = Ink(circuit)
   for i, stretch in circuit.stretches {
     if ink.limits[i] > 0 {
@@ -40,6 +68,9 @@ pub fn Ink.settled(circuit: Circuit) -> Ink {
 
 // The same color, on a poster that has gained some channels.
 pub fn Ink.extended_to(self, circuit: Circuit) -> Ink {
+  claim result.adds_nothing_to(self)
+  claim if has_tones_for(circuit.channels[..@tones.size], @tones) { result.fits(circuit) }
+
   var ink = Ink(circuit)
   for channel, tones in @tones { ink.tones[channel] = tones }
   ink
@@ -62,7 +93,7 @@ pub fn Ink.advance(
   edit self,
   circuit: Circuit,
   footprints: [Footprint],
-  milliseconds: Int,
+  milliseconds: Size,
 ) -> Bool {
   has_faded = @fade(circuit, milliseconds.ceil_div(fading_time))
   @deepen(circuit, footprints) or has_faded
@@ -81,7 +112,7 @@ fn Ink.deepen(edit self, circuit: Circuit, footprints: [Footprint]) -> Bool {
   has_changed
 }
 
-fn Ink.fade(edit self, circuit: Circuit, amount: Int) -> Bool {
+fn Ink.fade(edit self, circuit: Circuit, amount: Size) -> Bool {
   var has_changed = false
   for i, stretch in circuit.stretches {
     if @tones[stretch.channel].is_empty() { continue }

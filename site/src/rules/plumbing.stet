@@ -25,10 +25,26 @@ pub data Channel {
   levels: (F64, F64) = (0.0, 0.0),
 }
 
+pub spec fn Channel.has_its_widths(self) -> Bool {
+  if @kind is :vessel(_) {
+    @widths.size == @points.size and @points.size >= 2
+  } else {
+    @widths.is_empty()
+  }
+}
+
+// Whether each earlier channel still has its number, its kind and its line.
+pub spec fn are_kept(earlier: [Channel], later: [Channel]) -> Bool {
+  earlier.size <= later.size and every i, channel in earlier {
+    later[i].kind == channel.kind and identical(later[i].points, channel.points)
+  }
+}
+
 pub type Plumbing {
   pub readonly channels: List<Channel> = [],
   pub readonly junction_count: Size = 2,
 }
+  claim every channel in @channels { channel.has_its_widths() }
 
 data Spot { channel: Int, index: Int }
 type Hookup = from_cannon | to_vein | onto(Spot)
@@ -46,6 +62,26 @@ pub fn Plumbing.new(strokes: [Stroke]) -> Plumbing {
   plumbing
 }
 
+pub proof fn later_strokes_keep_channels(strokes: [Stroke], count: Size) {
+  require count <= strokes.size
+  claim if Plumbing(strokes[..count]) returns earlier and Plumbing(strokes) returns later {
+    are_kept(earlier.channels, later.channels)
+  }
+
+  if count > 0 and Plumbing(strokes[..count]) returns earlier and Plumbing(strokes) returns _ {
+    prove every n in 0..=count {
+      identical(
+        Plumbing.new.given(strokes[..count]).loop(2).after(n).plumbing,
+        Plumbing.new.given(strokes).loop(2).after(n).plumbing,
+      )
+    }
+
+    prove every n in count..=strokes.size {
+      are_kept(earlier.channels, Plumbing.new.given(strokes).loop(2).after(n).plumbing.channels)
+    }
+  }
+}
+
 // The two great veins hug the ring, and all the others branch from them.
 fn half_ring(side: F64) -> List<Point> {
   List.filled_by(61, i => {
@@ -54,6 +90,8 @@ fn half_ring(side: F64) -> List<Point> {
 }
 
 fn Plumbing.add_vessel(edit self, stroke: Stroke) {
+  claim are_kept(old @channels, @channels)
+
   var points = stroke.dabs.map(dab => dab.at)
   last = points.size - 1
   (start, end) = @hookups(@vessel_near(points[0]), @vessel_near(points[last]))
@@ -106,6 +144,8 @@ fn Plumbing.connect(edit self, hookup: Hookup, end: Point) -> Int {
 }
 
 fn Plumbing.lay(edit self, take channel: Channel, from: Int, to: Int) {
+  proved require channel.has_its_widths()
+
   channel.junctions[0] = from
   channel.junctions[channel.points.size - 1] = to
   @channels.push(channel)

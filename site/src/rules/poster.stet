@@ -2,11 +2,13 @@
 import ./circuit { Circuit }
 import ./history { History, max_steps }
 import ./ink { Ink }
+import ./plumbing { are_kept, later_strokes_keep_channels }
 import ./stroke { Stroke }
 import ./troupe { Footprint }
 
 // What Undo brings back. A sheet from before the page was opened has no record of its ink.
 pub type Sheet { strokes: List<Stroke>, ink: Ink? }
+  claim if @ink is some(ink) { ink.fits(Circuit(@strokes)) }
 
 pub type Change = draw(List<Stroke>) | clear | undo | redo
 
@@ -17,7 +19,8 @@ pub type Poster {
   pub readonly history: History<Sheet>,
 }
   // The flow depends on the strokes alone, and not on how the poster came to have them.
-  claim identical(@circuit, Circuit(@strokes))
+  claim Circuit(@strokes) returns _ and identical(@circuit, Circuit(@strokes))
+  claim @ink.fits(@circuit)
 
 // A poster that was drawn some time ago, and can be undone a stroke at a time.
 pub fn Poster.new(strokes: [Stroke]) -> Poster {
@@ -44,6 +47,9 @@ pub fn Poster.apply(edit self, change: Change) {
       @history.record(sheet)
       @strokes += strokes
       @circuit = Circuit(@strokes)
+      proof later_strokes_keep_channels(@strokes, old @strokes.size)
+      prove identical(@strokes[..old @strokes.size], old @strokes)
+      prove are_kept(old @circuit.channels, @circuit.channels)
       @ink = @ink.extended_to(@circuit)
     }
     :clear => {
@@ -62,15 +68,16 @@ fn Poster.turn_to(edit self, sheet: Sheet) {
 }
 
 // Returns whether the color changed.
-pub fn Poster.advance(edit self, footprints: [Footprint], milliseconds: Int) -> Bool {
+pub fn Poster.advance(edit self, footprints: [Footprint], milliseconds: Size) -> Bool {
   @ink.advance(@circuit, footprints, milliseconds)
 }
 
 pub spec fn is_changed_by(change: Change, before: Poster, after: Poster) -> Bool {
   (was, now) = (before.history, after.history)
   match change {
-    :draw(strokes) =>
-      identical(after.strokes, before.strokes + strokes) and is_new_step(before, after)
+    :draw(strokes) => identical(after.strokes, before.strokes + strokes)
+      and after.ink.adds_nothing_to(before.ink)
+      and is_new_step(before, after)
     :clear => after.strokes.is_empty() and is_new_step(before, after)
     :undo if was.past.is_empty() => identical(after, before)
     :undo => is_taken_off(after, was.past, now.past) and is_put_on(before, was.future, now.future)

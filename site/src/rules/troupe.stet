@@ -35,7 +35,7 @@ pub proof fn everyone_is_counted(troupe: Troupe) {
     == troupe_size
 }
 
-pub fn Troupe.advance(edit self, circuit: Circuit, milliseconds: Int) -> List<Footprint> {
+pub fn Troupe.advance(edit self, circuit: Circuit, milliseconds: Size) -> List<Footprint> {
   claim every i, cell in old @cells { is_in_order(cell.place.stage(), @cells[i].place.stage()) }
   claim every i, cell in old @cells { keeps_to_the_roads(cell.place, @cells[i].place, circuit) }
 
