@@ -37,6 +37,7 @@ The proofs cover calls that return. That nothing panics is only tested.
 | The number of cells never changes. | There are always 200, and the counts for the four stages add up to that. | That the page shows those counts. |
 | Whatever enters a junction leaves it. | The flow into each junction equals the flow out, exactly, and all that leaves the cannon comes home. A moving cell gets on the roads only at the cannon, goes from a stretch only to one that leaves the junction at its end, and gets off only at home. | That the junctions are where the lines meet, that the flow divides by width and length as it would in real pipes, and that every cell does get home. That each junction has a way out is checked whenever the flow is worked out. |
 | Every round trip goes right heart, lungs, left heart, drawing. | As time passes, a cell stays in its stage or goes to the next. Changing the poster changes no cell's stage. | That every way from the cannon to a vein is through a drawn vessel, and that the spotlight reports the chambers in order. |
+| The cells carry all the color. | As time passes, a tone deepens only where a cell has just passed. Drawing adds no color. Every tone is from 0 to 1,000, and there's one for each segment of each vessel, and none for a flight or a vein. | That a passing cell does deepen the tone, and that it settles or fades to what its traffic keeps up. |
 | Undo restores the earlier flow and color exactly. | After up to 1,000 steps, with any mix of Undo, Redo and waiting, undoing them all leaves the strokes, flow and ink identical to what they were. So does redoing whatever was undone. A cell whose road has gone gets a parachute, and no other cell is moved. | That parachutes land, and that the same ink paints the same pixels. |
 
 The seats count as the queue for the right heart, and flights, veins and parachutes as part of the

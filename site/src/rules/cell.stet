@@ -55,6 +55,7 @@ pub fn Cell.new(number: Int) -> Cell { Cell { pace: 0.75 + F64(number * 7 % 11) 
 pub fn Cell.advance(edit self, circuit: Circuit, edit usher: Usher, seconds: F64) {
   claim is_in_order((old @place).stage(), @place.stage())
   claim keeps_to_the_roads(old @place, @place, circuit)
+  claim if (old @place).is_in(circuit) { @place.is_in(circuit) }
 
   match copy @place {
     :seat => if usher.admits() { @place = :inside(:aisle, 0.0) }
@@ -88,6 +89,24 @@ pub spec fn keeps_to_the_roads(before: Place, after: Place, circuit: Circuit) ->
     (_, :road(b)) => links.get(b.stretch)?.from == circuit.traffic.cannon
     else => true
   }
+}
+
+// A cell that's on a road is in a stretch of this circuit, and is shown on that stretch's channel.
+pub spec fn Place.is_in(self, circuit: Circuit) -> Bool {
+  if self is :road(road) { circuit.stretches.get(road.stretch)?.channel == road.channel }
+}
+
+// Whether a cell that made this move went over the middle of a channel's segment.
+pub spec fn has_passed(before: Place, after: Place, channel: Int, segment: Int) -> Bool {
+  before is :road(a)
+    and after is :road(b)
+    and a.channel == channel
+    and b.channel == channel
+    and is_between(segment, a.position, b.position)
+}
+
+pub spec fn is_between(segment: Int, a: F64, b: F64) -> Bool {
+  (a.round().to_int_clamped() <= segment) != (b.round().to_int_clamped() <= segment)
 }
 
 // This is none if the cell has to wait.

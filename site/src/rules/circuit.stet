@@ -31,6 +31,7 @@ pub type Circuit {
   claim every channel in @channels { channel.has_its_widths() }
 
 pub fn Circuit.new(strokes: [Stroke]) -> Circuit {
+  claim if strokes.is_empty() { result.is_blank() }
   claim Plumbing(strokes) returns _ and identical(result.channels, Plumbing(strokes).channels)
 
   if strokes.is_empty() {

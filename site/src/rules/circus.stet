@@ -1,8 +1,8 @@
 // The poster and the troupe together. The page can change them only through these methods.
-import ./cell { is_carried_over, is_in_order, keeps_to_the_roads }
+import ./cell { has_passed, is_carried_over, is_in_order, keeps_to_the_roads }
 import ./poster { Change, Poster, differ_only_in_ink, is_changed_by }
 import ./stroke { Stroke }
-import ./troupe { Troupe }
+import ./troupe { Troupe, troupe_size }
 
 pub type Circus {
   pub readonly poster: Poster,
@@ -10,6 +10,7 @@ pub type Circus {
   // This goes up whenever the vessels or their color change, so the page knows when to repaint.
   pub readonly edition: Int = 0,
 }
+  claim every cell in @troupe.cells { cell.place.is_in(@poster.circuit) }
 
 pub fn Circus.new(strokes: [Stroke]) -> Circus {
   Circus { poster: Poster(strokes), troupe: Troupe() }
@@ -48,6 +49,18 @@ pub fn Circus.advance(edit self, milliseconds: Size) {
   claim every i, cell in old @troupe.cells {
     keeps_to_the_roads(cell.place, @troupe.cells[i].place, @poster.circuit)
   }
+
+  // The cells carry all the color. A tone deepens only where one has just passed.
+  claim every channel, tones in @poster.ink.tones {
+    every segment, tone in tones {
+      tone <= (old @poster.ink.tones)[channel][segment] or any i in 0..troupe_size {
+        has_passed((old @troupe.cells)[i].place, @troupe.cells[i].place, channel, segment)
+      }
+    }
+  }
+
+  // The page hears of every change of color.
+  claim @edition > old @edition or identical(@poster, old @poster)
 
   footprints = @troupe.advance(@poster.circuit, milliseconds)
   if @poster.advance(footprints, milliseconds) { @edition += 1 }

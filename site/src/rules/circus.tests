@@ -1,3 +1,4 @@
+import ./ink { Ink }
 import ./samples { Board, Doodle, line, strokes_of }
 
 type Step = draw(Doodle) | clear | undo | redo | watch
@@ -60,4 +61,40 @@ test "Undo reaches back exactly 1,000 steps, and Redo comes all the way forward"
   expect circus.poster.strokes == [dashes[1]] and not circus.poster.can_undo()
   for _ in 0..1000 { circus.apply(:redo) }
   expect circus.poster.strokes == dashes[..2] and not circus.poster.can_redo()
+}
+
+// The tones after 400 ms, in which one that's too deep loses 100, and each passing cell adds 200.
+fn expected_tones(before: Circus, after: Circus) -> List<List<Int>> {
+  limits = Ink.settled(before.poster.circuit).tones
+  var tones = before.poster.ink.tones
+  for channel, row in limits {
+    for i, limit in row {
+      tones[channel][i] -= (tones[channel][i] - limit).clamp(0, 100)
+    }
+  }
+
+  for number, cell in before.troupe.cells {
+    (:road(from), :road(to)) = (cell.place, after.troupe.cells[number].place) else continue
+    if from.channel != to.channel { continue }
+    for i, limit in limits[from.channel] {
+      middle = F64(i) + 0.5
+      if (from.position < middle) == (to.position < middle) { continue }
+      tones[from.channel][i] += (limit - tones[from.channel][i]).clamp(0, 200)
+    }
+  }
+
+  tones
+}
+
+test "on any poster, each cell inks just what it passes, and the rest fades to its traffic" (
+  doodles: [Doodle; 4],
+) {
+  var circus = Circus([line(100, 300, 280, 300)])
+  for _ in 0..20 { circus.advance(400) }
+  circus.apply(:draw(strokes_of(doodles, each(Board.all))))
+  for _ in 0..20 {
+    before = copy circus
+    circus.advance(400)
+    expect circus.poster.ink.tones == expected_tones(before, circus)
+  }
 }

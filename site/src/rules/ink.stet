@@ -95,8 +95,27 @@ pub fn Ink.advance(
   footprints: [Footprint],
   milliseconds: Size,
 ) -> Bool {
+  claim deepens_only_under(footprints, circuit, old @tones, @tones)
+  claim result or identical(self, old self)
+
   has_faded = @fade(circuit, milliseconds.ceil_div(fading_time))
   @deepen(circuit, footprints) or has_faded
+}
+
+spec fn deepens_only_under(
+  footprints: [Footprint],
+  circuit: Circuit,
+  before: [List<Int>],
+  after: [List<Int>],
+) -> Bool {
+  after.size == before.size and every channel, tones in after {
+    tones.size == before[channel].size and every segment, tone in tones {
+      tone <= before[channel][segment] or any footprint in footprints {
+        footprint.segment == segment
+          and circuit.stretches.get(footprint.stretch)?.channel == channel
+      }
+    }
+  }
 }
 
 fn Ink.deepen(edit self, circuit: Circuit, footprints: [Footprint]) -> Bool {

@@ -1,5 +1,5 @@
 // The whole company of cells. Nobody joins it and nobody leaves.
-import ./cell { Cell, Stage, is_carried_over, is_in_order, keeps_to_the_roads }
+import ./cell { Cell, Stage, is_between, is_carried_over, is_in_order, keeps_to_the_roads }
 import ./circuit { Circuit }
 import ./usher { Usher }
 
@@ -13,6 +13,14 @@ pub type Troupe { pub readonly cells: List<Cell>, usher: Usher }
 
 // A cell has passed the middle of this segment of a stretch's channel.
 pub data Footprint { stretch: Int, segment: Int }
+
+pub spec fn Footprint.is_left_by(self, before: Cell, after: Cell) -> Bool {
+  before.place is :road(a)
+    and after.place is :road(b)
+    and a.stretch == @stretch
+    and b.stretch == @stretch
+    and is_between(@segment, a.position, b.position)
+}
 
 pub fn Troupe.new() -> Troupe {
   Troupe { cells: List.filled_by(troupe_size, number => Cell(number)), usher: Usher() }
@@ -38,6 +46,13 @@ pub proof fn everyone_is_counted(troupe: Troupe) {
 pub fn Troupe.advance(edit self, circuit: Circuit, milliseconds: Size) -> List<Footprint> {
   claim every i, cell in old @cells { is_in_order(cell.place.stage(), @cells[i].place.stage()) }
   claim every i, cell in old @cells { keeps_to_the_roads(cell.place, @cells[i].place, circuit) }
+  claim every i, cell in old @cells {
+    if cell.place.is_in(circuit) { @cells[i].place.is_in(circuit) }
+  }
+
+  claim every footprint in result {
+    any i in 0..troupe_size { footprint.is_left_by((old @cells)[i], @cells[i]) }
+  }
 
   standing = @cells.count(cell => cell.place is not :seat)
   @usher.tick(milliseconds, circuit.is_blank() and standing >= opening_act)
@@ -45,6 +60,9 @@ pub fn Troupe.advance(edit self, circuit: Circuit, milliseconds: Size) -> List<F
   var footprints = List<Footprint>()
   for i in 0..troupe_size {
     invariant every j in i..troupe_size { identical(@cells[j], (old @cells)[j]) }
+    invariant every footprint in footprints {
+      any j in 0..i { footprint.is_left_by((old @cells)[j], @cells[j]) }
+    }
 
     before = copy @cells[i].place
     @cells[i].advance(circuit, edit @usher, F64(milliseconds) / 1000.0)
