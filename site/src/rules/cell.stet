@@ -1,5 +1,6 @@
 // One red cell, and its commute.
 import ./circuit { Circuit }
+import ./commute { is_next_stop, stop_at }
 import ./point { Point, along }
 import ./traffic { home, whole_flow }
 import ./usher { Usher }
@@ -55,7 +56,9 @@ pub fn Cell.new(number: Int) -> Cell { Cell { pace: 0.75 + F64(number * 7 % 11) 
 pub fn Cell.advance(edit self, circuit: Circuit, edit usher: Usher, seconds: F64) {
   claim is_in_order((old @place).stage(), @place.stage())
   claim keeps_to_the_roads(old @place, @place, circuit)
-  claim if (old @place).is_in(circuit) { @place.is_in(circuit) }
+  claim if (old @place).is_in(circuit) {
+    @place.is_in(circuit) and is_next_stop(stop_at(old @place, circuit), stop_at(@place, circuit))
+  }
 
   match copy @place {
     :seat => if usher.admits() { @place = :inside(:aisle, 0.0) }

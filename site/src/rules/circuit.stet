@@ -1,6 +1,6 @@
 // The circulation of a whole poster: which way the blood runs in each stretch, and how much of it.
 import ./plumbing { Channel, Plumbing }
-import ./pressure { Pipe, pressures, ranks }
+import ./pressure { Pipe, is_ranking, pressures, ranks }
 import ./stroke { Stroke }
 import ./traffic { Link, Traffic, home }
 
@@ -29,6 +29,30 @@ pub type Circuit {
 }
   claim @stretches.size == @traffic.links.size
   claim every channel in @channels { channel.has_its_widths() }
+  claim every stretch in @stretches { 0 <= stretch.channel < @channels.size }
+  claim leads_through_vessels(@channels, @stretches, @traffic.links, @traffic.cannon)
+
+// Only flights leave the cannon, only vessels leave the end of a flight, and only veins lead home.
+spec fn leads_through_vessels(
+  channels: [Channel],
+  stretches: [Stretch],
+  links: [Link],
+  cannon: Int,
+) -> Bool {
+  require links.size == stretches.size
+  require every stretch in stretches { 0 <= stretch.channel < channels.size }
+
+  every i, link in links {
+    kind = channels[stretches[i].channel].kind
+    (link.from == cannon) == (kind is :flight)
+      and (link.to != home or kind is :vein)
+      and every j, next in links {
+        if kind is :flight and next.from == link.to {
+          channels[stretches[j].channel].kind is :vessel(_)
+        }
+      }
+  }
+}
 
 pub fn Circuit.new(strokes: [Stroke]) -> Circuit {
   claim if strokes.is_empty() { result.is_blank() }
@@ -43,13 +67,50 @@ pub fn Circuit.new(strokes: [Stroke]) -> Circuit {
   pipes = stretches.map(stretch => pipe_of(stretch, laid.channels[stretch.channel]))
   levels = pressures(pipes, laid.junction_count)
   rank = ranks(pipes, levels)
+  spec cuts = stretches
+  prove every i, pipe in pipes {
+    junctions = laid.channels[cuts[i].channel].junctions
+    junctions.get(cuts[i].start) == pipe.a and junctions.get(cuts[i].end) == pipe.b
+  }
+
   for i, pipe in pipes {
+    invariant every j, cut in cuts { stretches[j].channel == cut.channel }
+
     stretches[i].pressures = (levels[pipe.a], levels[pipe.b])
     if rank[pipe.a] < rank[pipe.b] { stretches[i] = stretches[i].reversed() }
   }
 
   links = pipes.map(pipe => link_of(pipe, levels, rank))
-  Circuit { channels: laid.channels, stretches, traffic: Traffic(links, rank[plumbing.cannon]) }
+  traffic = Traffic(links, rank[plumbing.cannon])
+  prove every i, link in traffic.links {
+    runs_along(link, laid.channels[stretches[i].channel], rank)
+  }
+
+  proof plumbing_leads_through_vessels(laid, stretches, traffic.links, rank)
+  Circuit { channels: laid.channels, stretches, traffic }
+}
+
+// Whether both of a link's ends are junctions of the channel.
+spec fn runs_along(link: Link, channel: Channel, rank: [Int]) -> Bool {
+  (any _, junction in channel.junctions { rank.get(junction) == link.from })
+    and any _, junction in channel.junctions { rank.get(junction) == link.to }
+}
+
+// This holds whatever the pressures are, since ranking only renumbers the junctions.
+proof fn plumbing_leads_through_vessels(
+  laid: Plumbing,
+  stretches: [Stretch],
+  links: [Link],
+  rank: [Int],
+) {
+  require is_ranking(rank) and links.size == stretches.size
+  require every stretch in stretches { 0 <= stretch.channel < laid.channels.size }
+  require every i, link in links { runs_along(link, laid.channels[stretches[i].channel], rank) }
+  claim leads_through_vessels(laid.channels, stretches, links, rank[plumbing.cannon])
+
+  prove every i, link in links {
+    (link.from == rank[plumbing.cannon]) == (laid.channels[stretches[i].channel].kind is :flight)
+  }
 }
 
 pub fn Circuit.is_blank(self) -> Bool { @stretches.is_empty() }
@@ -73,6 +134,8 @@ fn Stretch.reversed(self) -> Stretch {
 }
 
 fn cut_at_junctions(channels: [Channel]) -> List<Stretch> {
+  claim every stretch in result { 0 <= stretch.channel < channels.size }
+
   var stretches = List<Stretch>()
   for number, channel in channels {
     cuts = channel.junctions.keys().sorted()

@@ -1,5 +1,6 @@
 // The poster and the troupe together. The page can change them only through these methods.
 import ./cell { has_passed, is_carried_over, is_in_order, keeps_to_the_roads }
+import ./commute { is_next_stop, stop_at }
 import ./poster { Change, Poster, differ_only_in_ink, is_changed_by }
 import ./stroke { Stroke }
 import ./troupe { Troupe, troupe_size }
@@ -48,6 +49,13 @@ pub fn Circus.advance(edit self, milliseconds: Size) {
 
   claim every i, cell in old @troupe.cells {
     keeps_to_the_roads(cell.place, @troupe.cells[i].place, @poster.circuit)
+  }
+
+  claim every i, cell in old @troupe.cells {
+    is_next_stop(
+      stop_at(cell.place, @poster.circuit),
+      stop_at(@troupe.cells[i].place, @poster.circuit),
+    )
   }
 
   // The cells carry all the color. A tone deepens only where one has just passed.

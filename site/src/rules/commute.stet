@@ -37,6 +37,22 @@ pub fn stop_at(place: Place, circuit: Circuit) -> Stop {
   }
 }
 
+// The way round, stop by stop. The only way on from a flight is into a vessel that someone drew.
+pub spec fn is_next_stop(before: Stop, after: Stop) -> Bool {
+  before == after or match before {
+    :seat => after == :right_atrium
+    :right_atrium => after == :right_ventricle
+    :right_ventricle => after == :tent
+    :tent => after == :left_atrium
+    :left_atrium => after == :left_ventricle
+    :left_ventricle => after == :flight
+    :flight => after == :vessel
+    :vessel => after == :vein
+    :vein => after is :vessel | :right_atrium
+    :parachute => after == :seat
+  }
+}
+
 pub fn cell_near(circus: Circus, target: Point, reach: F64) -> Int? {
   var nearest: Int? = none, least = reach
   for number, cell in circus.troupe.cells {

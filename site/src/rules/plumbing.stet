@@ -33,6 +33,19 @@ pub spec fn Channel.has_its_widths(self) -> Bool {
   }
 }
 
+// Only veins reach the gate, and only flights the cannon. Nothing joins a flight in midair.
+pub spec fn Channel.may_have(self, junction: Int, index: Int) -> Bool {
+  (junction != gate or @kind is :vein)
+    and (junction == cannon) == (@kind is :flight and index == 0)
+    and if @kind is :flight { index == 0 or index == @points.size - 1 }
+}
+
+pub spec fn is_clear_of(kind: Kind, junction: Int, channels: [Channel]) -> Bool {
+  every channel in channels {
+    every _, other in channel.junctions { channel.kind != kind or other != junction }
+  }
+}
+
 // Whether each earlier channel still has its number, its kind and its line.
 pub spec fn are_kept(earlier: [Channel], later: [Channel]) -> Bool {
   earlier.size <= later.size and every i, channel in earlier {
@@ -45,6 +58,18 @@ pub type Plumbing {
   pub readonly junction_count: Size = 2,
 }
   claim every channel in @channels { channel.has_its_widths() }
+  claim @junction_count >= 2
+  claim every channel in @channels {
+    every index, junction in channel.junctions {
+      0 <= junction < @junction_count and channel.may_have(junction, index)
+    }
+  }
+  // No flight meets a vein.
+  claim every channel in @channels {
+    every _, junction in channel.junctions {
+      if channel.kind is :flight { is_clear_of(:vein, junction, @channels) }
+    }
+  }
 
 data Spot { channel: Int, index: Int }
 type Hookup = from_cannon | to_vein | onto(Spot)
@@ -129,6 +154,10 @@ fn Plumbing.level(self, hookup: Hookup) -> F64 {
 
 // Lays whatever a vessel's end needs, and returns the junction there.
 fn Plumbing.connect(edit self, hookup: Hookup, end: Point) -> Int {
+  proved require if hookup is :onto(spot) { @kind_at(spot) is some(:vessel(_)) }
+  claim cannon < result < @junction_count and @junction_count >= old @junction_count
+  claim are_kept(old @channels, @channels)
+
   if hookup is :onto(spot) { return @junction_at(spot) }
 
   junction = @new_junction()
@@ -144,7 +173,13 @@ fn Plumbing.connect(edit self, hookup: Hookup, end: Point) -> Int {
 }
 
 fn Plumbing.lay(edit self, take channel: Channel, from: Int, to: Int) {
-  proved require channel.has_its_widths()
+  proved require channel.has_its_widths() and channel.junctions.is_empty()
+  proved require 0 <= from < @junction_count and channel.may_have(from, 0)
+  proved require 0 <= to < @junction_count and channel.may_have(to, channel.points.size - 1)
+  proved require if channel.kind is :flight { is_clear_of(:vein, to, @channels) }
+  proved require if channel.kind is :vein {
+    is_clear_of(:flight, from, @channels) and is_clear_of(:flight, to, @channels)
+  }
 
   channel.junctions[0] = from
   channel.junctions[channel.points.size - 1] = to
@@ -157,10 +192,14 @@ fn Plumbing.new_junction(edit self) -> Int {
 }
 
 fn Plumbing.junction_at(edit self, spot: Spot) -> Int {
+  proved require @kind_at(spot) != :flight
+
   junction = @channels[spot.channel].junctions.get(spot.index) else @new_junction()
   @channels[spot.channel].junctions[spot.index] = junction
   junction
 }
+
+spec fn Plumbing.kind_at(self, spot: Spot) -> Kind? { @channels.get(spot.channel)?.kind }
 
 fn Plumbing.point_at(self, spot: Spot) -> Point { @channels[spot.channel].points[spot.index] }
 
@@ -171,6 +210,8 @@ fn Plumbing.vessel_near(self, end: Point) -> Hookup? {
 }
 
 fn Plumbing.nearest(self, target: Point, is_wanted: fn(Kind) -> Bool) -> Spot? {
+  claim if result is some(spot) { @kind_at(spot) is some(kind) and is_wanted(kind) }
+
   var best: Spot? = none, least = F64.infinity()
   for number, channel in @channels {
     if not is_wanted(channel.kind) { continue }

@@ -45,10 +45,26 @@ fn bypass(edit neighbors: [Map<Int, F64>], junction: Int) {
 // Ranks the junctions from the gate up to the cannon, in the order that a rising flood would reach
 // them. Unlike a sort, that leaves each one a way down even where the pressures are level.
 pub fn ranks(pipes: [Pipe], pressure: [F64]) -> List<Int> {
+  require pressure.size > cannon
+  claim result.size == pressure.size and is_ranking(result)
+
   neighbors = neighbors_in(pipes, pressure.size)
   var rank = List.filled(pressure.size, pressure.size - 1)
   var reached = Set.of([gate, cannon]), shore: List<Int> = [gate], flooded = 0
   while shore.min_by(junction => pressure[junction]) is some(lowest) {
+    spec dry = pressure.size - 1
+
+    invariant reached.has(gate) and reached.has(cannon) and rank[cannon] == dry
+    invariant every junction in shore {
+      junction != cannon and (junction == gate) == (flooded == 0)
+    }
+
+    invariant if flooded == 0 { not shore.is_empty() } else { rank[gate] == 0 }
+    invariant every i in 0..rank.size {
+      rank[i] == dry
+        or (0 <= rank[i] < flooded and every j in 0..rank.size { i == j or rank[i] != rank[j] })
+    }
+
     shore.retain(junction => junction != lowest)
     rank[lowest] = flooded
     flooded += 1
@@ -57,5 +73,13 @@ pub fn ranks(pipes: [Pipe], pressure: [F64]) -> List<Int> {
     }
   }
 
+  if rank[cannon + 1..].any(it => it >= rank[cannon]) { panic("every junction drains to the gate") }
   rank
+}
+
+// The gate is lowest and the cannon highest, and no two junctions tie.
+pub spec fn is_ranking(rank: [Int]) -> Bool {
+  rank.size > cannon and rank[gate] == 0 and every i in 0..rank.size {
+    0 <= rank[i] <= rank[cannon] and every j in 0..rank.size { i == j or rank[i] != rank[j] }
+  }
 }

@@ -13,6 +13,7 @@ pub data Link { from: Int, to: Int, pull: Int, flow: Int = 0 }
   where 0 <= to < from and pull >= 1 and flow >= 0
 
 pub type Traffic { pub readonly links: List<Link>, pub readonly cannon: Size }
+  claim every link in @links { link.from <= @cannon }
   // Whatever enters a junction leaves it.
   claim every junction in 1..@cannon { inflow(@links, junction) == outflow(@links, junction) }
   // However much is drawn, the same amount leaves the cannon, and all of it comes home.

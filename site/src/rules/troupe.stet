@@ -1,6 +1,7 @@
 // The whole company of cells. Nobody joins it and nobody leaves.
 import ./cell { Cell, Stage, is_between, is_carried_over, is_in_order, keeps_to_the_roads }
 import ./circuit { Circuit }
+import ./commute { is_next_stop, stop_at }
 import ./usher { Usher }
 
 pub const troupe_size = 200
@@ -47,7 +48,10 @@ pub fn Troupe.advance(edit self, circuit: Circuit, milliseconds: Size) -> List<F
   claim every i, cell in old @cells { is_in_order(cell.place.stage(), @cells[i].place.stage()) }
   claim every i, cell in old @cells { keeps_to_the_roads(cell.place, @cells[i].place, circuit) }
   claim every i, cell in old @cells {
-    if cell.place.is_in(circuit) { @cells[i].place.is_in(circuit) }
+    if cell.place.is_in(circuit) {
+      @cells[i].place.is_in(circuit)
+        and is_next_stop(stop_at(cell.place, circuit), stop_at(@cells[i].place, circuit))
+    }
   }
 
   claim every footprint in result {
