@@ -1,7 +1,8 @@
 // The poster and the troupe together. The page can change them only through these methods.
 import ./cell { has_passed, is_carried_over, is_in_order, keeps_to_the_roads }
 import ./commute { is_next_stop, stop_at }
-import ./poster { Change, Poster, differ_only_in_ink, is_changed_by }
+import ./plumbing { are_kept }
+import ./poster { Change, Poster, differ_only_in_ink, is_changed_by, nested_posters_share_channels }
 import ./stroke { Stroke }
 import ./troupe { Troupe, troupe_size }
 
@@ -25,8 +26,17 @@ pub fn Circus.apply(edit self, change: Change) {
     is_carried_over(cell.place, @troupe.cells[i].place, @poster.circuit)
   }
 
+  // No road is swapped under a cell, so a change can't carry one from a flight to a vein.
+  claim are_kept(old @poster.circuit.channels, @poster.circuit.channels)
+    or are_kept(@poster.circuit.channels, old @poster.circuit.channels)
+  claim every i, cell in old @troupe.cells {
+    stop = stop_at(@troupe.cells[i].place, @poster.circuit)
+    stop == :parachute or stop == stop_at(cell.place, old @poster.circuit)
+  }
+
   before = copy @poster.circuit
   @poster.apply(change)
+  proof nested_posters_share_channels(old @poster, @poster)
   @troupe.reroute(before, @poster.circuit)
   @edition += 1
 }
@@ -36,6 +46,10 @@ pub fn Circus.reopen(edit self, strokes: [Stroke]) {
   claim @poster.is_reopened_with(strokes)
   claim @edition > old @edition
   claim every i, cell in old @troupe.cells { @troupe.cells[i].place.stage() == cell.place.stage() }
+  claim every i, cell in old @troupe.cells {
+    place = @troupe.cells[i].place
+    if cell.place is :road(_) { place is :parachute(_, _) } else { identical(place, cell.place) }
+  }
 
   @apply(:clear)
   @poster = Poster(strokes)

@@ -21,6 +21,7 @@ pub type Poster {
   // The flow depends on the strokes alone, and not on how the poster came to have them.
   claim Circuit(@strokes) returns _ and identical(@circuit, Circuit(@strokes))
   claim @ink.fits(@circuit)
+  claim leads_up_to(@history.past, @strokes) and leads_up_to(@history.future, @strokes)
 
 // A poster that was drawn some time ago, and can be undone a stroke at a time.
 pub fn Poster.new(strokes: [Stroke]) -> Poster {
@@ -40,9 +41,10 @@ pub fn Poster.can_redo(self) -> Bool { not @history.future.is_empty() }
 
 pub fn Poster.apply(edit self, change: Change) {
   claim is_changed_by(change, old self, self)
+  claim are_nested(old @strokes, @strokes)
 
   sheet = Sheet { strokes: @strokes, ink: @ink }
-  match change {
+  next = match change {
     :draw(strokes) => {
       @history.record(sheet)
       @strokes += strokes
@@ -51,20 +53,19 @@ pub fn Poster.apply(edit self, change: Change) {
       prove identical(@strokes[..old @strokes.size], old @strokes)
       prove are_kept(old @circuit.channels, @circuit.channels)
       @ink = @ink.extended_to(@circuit)
+      return
     }
     :clear => {
       @history.record(sheet)
-      @turn_to(Sheet { strokes: [], ink: none })
+      Sheet { strokes: [], ink: none }
     }
-    :undo => if @history.undo(sheet) is some(earlier) { @turn_to(earlier) }
-    :redo => if @history.redo(sheet) is some(later) { @turn_to(later) }
+    :undo => @history.undo(sheet) else return
+    :redo => @history.redo(sheet) else return
   }
-}
 
-fn Poster.turn_to(edit self, sheet: Sheet) {
-  @strokes = sheet.strokes
+  @strokes = next.strokes
   @circuit = Circuit(@strokes)
-  @ink = sheet.ink else Ink.settled(@circuit)
+  @ink = next.ink else Ink.settled(@circuit)
 }
 
 // Returns whether the color changed.
@@ -128,4 +129,32 @@ pub spec fn Sheet.is_copy_of(self, poster: Poster) -> Bool {
 spec fn Sheet.is_shown_by(self, poster: Poster) -> Bool {
   identical(@strokes, poster.strokes)
     and identical(poster.ink, @ink else Ink.settled(poster.circuit))
+}
+
+// Whether one drawing is the start of the other.
+pub spec fn are_nested(a: [Stroke], b: [Stroke]) -> Bool {
+  shared = min(a.size, b.size)
+  identical(a[..shared], b[..shared])
+}
+
+// Whether each step from the bottom of a pile to these strokes only adds or removes the last ones.
+spec fn leads_up_to(pile: [Sheet], strokes: [Stroke]) -> Bool {
+  every i, sheet in pile {
+    are_nested(sheet.strokes, if i + 1 < pile.size { pile[i + 1].strokes } else { strokes })
+  }
+}
+
+// A channel's number means the same line before and after a change.
+pub proof fn nested_posters_share_channels(a: Poster, b: Poster) {
+  require are_nested(a.strokes, b.strokes)
+  claim are_kept(a.circuit.channels, b.circuit.channels)
+    or are_kept(b.circuit.channels, a.circuit.channels)
+
+  if a.strokes.size <= b.strokes.size {
+    prove identical(b.strokes[..a.strokes.size], a.strokes)
+    later_strokes_keep_channels(b.strokes, a.strokes.size)
+  } else {
+    prove identical(a.strokes[..b.strokes.size], b.strokes)
+    later_strokes_keep_channels(a.strokes, b.strokes.size)
+  }
 }
