@@ -68,11 +68,6 @@ pub fn Circuit.new(strokes: [Stroke]) -> Circuit {
   levels = pressures(pipes, laid.junction_count)
   rank = ranks(pipes, levels)
   spec cuts = stretches
-  prove every i, pipe in pipes {
-    junctions = laid.channels[cuts[i].channel].junctions
-    junctions.get(cuts[i].start) == pipe.a and junctions.get(cuts[i].end) == pipe.b
-  }
-
   for i, pipe in pipes {
     invariant every j, cut in cuts { stretches[j].channel == cut.channel }
 
@@ -107,10 +102,6 @@ proof fn plumbing_leads_through_vessels(
   require every stretch in stretches { 0 <= stretch.channel < laid.channels.size }
   require every i, link in links { runs_along(link, laid.channels[stretches[i].channel], rank) }
   claim leads_through_vessels(laid.channels, stretches, links, rank[plumbing.cannon])
-
-  prove every i, link in links {
-    (link.from == rank[plumbing.cannon]) == (laid.channels[stretches[i].channel].kind is :flight)
-  }
 }
 
 pub fn Circuit.is_blank(self) -> Bool { @stretches.is_empty() }

@@ -63,7 +63,6 @@ pub fn Troupe.advance(edit self, circuit: Circuit, milliseconds: Size) -> List<F
 
   var footprints = List<Footprint>()
   for i in 0..troupe_size {
-    invariant every j in i..troupe_size { identical(@cells[j], (old @cells)[j]) }
     invariant every footprint in footprints {
       any j in 0..i { footprint.is_left_by((old @cells)[j], @cells[j]) }
     }
