@@ -1,7 +1,7 @@
 import test_tabs { BrowserTab, TestColor, becomes_true, wait }
 import ./rules/samples { line }
 import ./gestures {
-  color_on, crimson, draw_line, open_circus, point_to, announcement, vessel_count,
+  color_on, crimson, draw_line, open_circus, point_to, announcement, uninked, vessel_count,
 }
 
 with test_tabs
@@ -97,6 +97,28 @@ test "after a reload, an act is undone a stroke at a time, and Redo and a Clear 
   expect tab.is_enabled("Undo")
   tab.reload()
   expect vessel_count(tab) == 0 and tab.is_disabled("Undo")
+}
+
+test "an Undo and a Redo are each saved" {
+  tab = open_circus()
+  for button in ["Seal", "Undo", "Redo"] { tab.click(button) }
+  tab.reload()
+  expect vessel_count(tab) == 14
+  tab.click("Undo")
+  tab.reload()
+  expect vessel_count(tab) == 13
+}
+
+test "the show waits while its tab is hidden, and doesn't race to catch up" {
+  tab = open_circus()
+  draw_line(tab, 100, 300, 300, 1s)
+  tab.hide()
+  wait(1m)
+  tab.show()
+  wait(400ms)
+  expect color_on(tab, "drawing", 250, 300) == uninked
+  wait(8s)
+  expect color_on(tab, "drawing", 250, 300) == crimson
 }
 
 test "only the tab that cleared the poster can undo that" {

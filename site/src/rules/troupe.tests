@@ -11,6 +11,22 @@ test "on a blank poster, the opening act waits by the cannon and the rest stay s
   expect troupe.cells.count(it => it.place is :seat) == 176
 }
 
+test "a cell collects its oxygen in a tent, and nowhere else in the ring" {
+  circuit = Circuit([])
+  var troupe = Troupe(), in_tent = List<F64>()
+  for _ in 0..60 {
+    _ = troupe.advance(circuit, 100)
+    oxygen = troupe.cells[0].oxygen(circuit)
+    match troupe.cells[0].place.stage() {
+      :lungs => in_tent.push(oxygen)
+      :right_heart => expect oxygen == 0.0
+      else => expect oxygen == 1.0
+    }
+  }
+
+  expect in_tent.first() == 0.0 and in_tent.last() == 1.0
+}
+
 test "a cell leaves the cannon full, and comes home spent" {
   circuit = Circuit([line(100, 200, 400, 200)])
   var troupe = Troupe()
