@@ -36,13 +36,23 @@ The proofs cover calls that return. That nothing panics is only tested.
 |-|-|-|
 | The number of cells never changes. | There are always 200, and the counts for the four stages add up to that. | That the page shows those counts. |
 | Whatever enters a junction leaves it. | The flow into each junction equals the flow out, exactly, and all that leaves the cannon comes home. A moving cell gets on the roads only at the cannon, goes from a stretch only to one that leaves the junction at its end, and gets off only at home. | That the junctions are where the lines meet, that the flow divides by width and length as it would in real pipes, and that every cell does get home. That each junction has a way out is checked whenever the flow is worked out. |
-| Every round trip goes right heart, lungs, left heart, drawing. | As time passes, a cell stays in its stage or goes to the next. Changing the poster changes no cell's stage. | That every way from the cannon to a vein is through a drawn vessel, and that the spotlight reports the chambers in order. |
-| The cells carry all the color. | As time passes, a tone deepens only where a cell has just passed. Drawing adds no color. Every tone is from 0 to 1,000, and there's one for each segment of each vessel, and none for a flight or a vein. | That a passing cell does deepen the tone, and that it settles or fades to what its traffic keeps up. |
-| Undo restores the earlier flow and color exactly. | After up to 1,000 steps, with any mix of Undo, Redo and waiting, undoing them all leaves the strokes, flow and ink identical to what they were. So does redoing whatever was undone. A cell whose road has gone gets a parachute, and no other cell is moved. | That parachutes land, and that the same ink paints the same pixels. |
+| Every round trip goes right heart, lungs, left heart, drawing. | As time passes, a cell stays in its stage and chamber, or goes to the next. It leaves the cannon only on a flight, leaves a flight only for a vessel, and gets home only by a vein. Changing the poster changes no cell's stage, and swaps no road under a cell. | That each stroke makes one vessel, where it was drawn, and that the spotlight shows the chambers. |
+| The cells carry all the color. | As time passes, a tone deepens only where a cell has just passed. Drawing adds no color. Every tone is from 0 to 1,000, and there's one for each segment of each vessel, and none for a flight or a vein. | That a passing cell does deepen the tone, that it settles or fades to what its traffic keeps up, and that the cell is painted where it inks. |
+| Undo restores the earlier flow and color exactly. | Undoing a step leaves the strokes, flow and ink identical to what they were just before it. That holds after any drawing, clearing, Undo, Redo and waiting in between, as long as the step has stayed among the last 1,000. Redo likewise brings back what was there just before its Undo. A reopened poster is undone a stroke at a time, to the settled color. A cell whose road has gone gets a parachute, and no other cell is moved. | That parachutes land, that the buttons and keys make those changes, that the strokes are saved, and that the same ink paints the same pixels, even on a crowded poster. |
 
-The seats count as the queue for the right heart, and flights, veins and parachutes as part of the
-drawing. A blank poster has no round trips, so the cells wait. Undo is exact even if the color was
-still arriving, and the cells then carry on from there.
+- The seats count as the queue for the right heart, and the roll call counts flights, veins and
+  parachutes as part of the drawing. A blank poster has no round trips, so the cells wait.
+- A parachute is the one way back that may miss every vessel. It isn't counted as a trip.
+- Undo, Redo and reopening a poster put color back with no cell to bring it. Undo is exact even if
+  the color was still arriving, and the cells then carry on from there.
+- A stroke may tunnel under the ring, and an end near the ring's edge may join it there.
+- A crowded poster's color is repainted less often, and on a full one it can be 18 frames behind.
+  Drawing, Undo and Redo still show at once.
+
+The proofs stop at `Circus`, in rules/circus.stet, whose three methods are the page's only way to
+change the poster or the troupe. rules/undoing.stet has the proofs about runs of steps. The brush,
+the clock, storage and painting are only tested. The generated posters are drawn on a small grid,
+under and round the ring, along the border, and on both sides of the ring.
 
 ## Stet's parts
 

@@ -108,6 +108,7 @@ pub spec fn has_passed(before: Place, after: Place, channel: Int, segment: Int) 
     and is_between(segment, a.position, b.position)
 }
 
+// A position rounds up from the middle of a segment, so this puts that middle between the two.
 pub spec fn is_between(segment: Int, a: F64, b: F64) -> Bool {
   (a.round().to_int_clamped() <= segment) != (b.round().to_int_clamped() <= segment)
 }

@@ -94,6 +94,7 @@ pub proof fn later_strokes_keep_channels(strokes: [Stroke], count: Size) {
   }
 
   if count > 0 and Plumbing(strokes[..count]) returns earlier and Plumbing(strokes) returns _ {
+    // The two runs are alike until the shorter one ends, and the longer one then only adds.
     prove every n in 0..=count {
       identical(
         Plumbing.new.given(strokes[..count]).loop(2).after(n).plumbing,
