@@ -141,6 +141,14 @@ test "two tabs share one poster, even while its cells are out" {
   expect vessel_count(second) == 14
 }
 
+test "a tab that slept through another's Seal doesn't erase it by drawing" {
+  tab = open_circus()
+  tab.store(:local, "poster", json.encode(Saved { strokes: Act.seal.strokes() }), is_heard: false)
+  tab.click("Fat shortcut")
+  tab.reload()
+  expect vessel_count(tab) == 15
+}
+
 test "a damaged save opens as a blank poster" {
   tab = open_circus()
   tab.store(:local, "poster", `{"strokes":[{"pigment":"teal","dabs":[]}]}`)
