@@ -149,6 +149,34 @@ test "a tab that slept through another's Seal doesn't erase it by drawing" {
   expect vessel_count(tab) == 15
 }
 
+test "no change takes away work that its tab hasn't shown, and a new stroke goes on top of it" {
+  set_time_limit(120s)
+  button = each("Fat shortcut", "Undo", "Redo", "Clear")
+  theirs = Act.seal.strokes()[..each(0, 1, 3)]
+  tab = open_circus()
+  for y in [300.0, 400.0] { draw_line(tab, 100, y, 100, 200ms) }
+  tab.click("Undo")
+  tab.store(:local, "poster", json.encode(Saved { strokes: theirs }), is_heard: false)
+
+  tab.click(button)
+  var strokes: List<Stroke> = theirs
+  if button == "Fat shortcut" { strokes += Act.shortcut.strokes() }
+  expect vessel_count(tab) == strokes.size
+  expect tab.stored(:local, "poster") == json.encode(Saved { strokes })
+}
+
+test "strokes that a full device couldn't save stay up, and are saved once there's room" {
+  tab = open_circus()
+  tab.click("Fat shortcut")
+  tab.set_storage_full(true)
+  for y in [300.0, 400.0] { draw_line(tab, 100, y, 100, 200ms) }
+  expect vessel_count(tab) == 3 and tab.is_visible("Your changes couldn't be saved on this device.")
+  tab.set_storage_full(false)
+  tab.click("Seal")
+  tab.reload()
+  expect vessel_count(tab) == 17
+}
+
 test "a damaged save opens as a blank poster" {
   tab = open_circus()
   tab.store(:local, "poster", `{"strokes":[{"pigment":"teal","dabs":[]}]}`)
