@@ -60,6 +60,7 @@ pub fn toggle_spotlight() {
 }
 
 pub fn draw(take strokes: List<Stroke>) {
+  _ = catch_up()
   if fit_on_a_poster(@circus.poster.strokes + strokes) {
     apply(:draw(strokes))
   } else {
@@ -77,7 +78,19 @@ pub fn redo() {
 
 pub fn clear() { apply(:clear) }
 
+// A frozen tab misses what the others save. This puts that up, and returns whether there was any.
+fn catch_up() -> Bool {
+  shown = @circus.edition
+  @saved.read_again()
+  @circus.edition != shown
+}
+
 fn apply(change: Change) {
+  if catch_up() {
+    say(ringmaster.caught_up)
+    return
+  }
+
   vessels = vessels_of(@circus.poster)
   parachutes = @circus.troupe.parachutes()
   @circus.apply(change)

@@ -177,6 +177,15 @@ test "strokes that a full device couldn't save stay up, and are saved once there
   expect vessel_count(tab) == 17
 }
 
+test "a tab keeps its poster when the save is damaged behind its back, and saves it again" {
+  tab = open_circus()
+  tab.click("Seal")
+  tab.store(:local, "poster", "junk", is_heard: each(true, false))
+  tab.click("Fat shortcut")
+  tab.reload()
+  expect vessel_count(tab) == 15
+}
+
 test "a damaged save opens as a blank poster" {
   tab = open_circus()
   tab.store(:local, "poster", `{"strokes":[{"pigment":"teal","dabs":[]}]}`)

@@ -8,6 +8,7 @@ pub const full_house = "Full house! That won't fit on this poster. Undo somethin
 pub const printed = "Hot off the press! Look in your downloads."
 pub const press_jammed = "The press has jammed. This browser couldn't make the picture."
 pub const encore = "Back by popular demand!"
+pub const caught_up = "Hold everything! Another tab has changed the poster, and here it is."
 
 pub fn on_reeling_in(passengers: Int) -> Text {
   "Reeled in, with {passengers.with_noun("passenger", "passengers")} sent home."
