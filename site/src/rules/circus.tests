@@ -98,3 +98,15 @@ test "on any poster, each cell inks just what it passes, and the rest fades to i
     expect circus.poster.ink.tones == expected_tones(before, circus)
   }
 }
+
+test "a highway stays busy while the artist hatches with quick hairlines" {
+  var circus = Circus([line(100, 200, 400, 200, width: 28.0)])
+  highway = circus.poster.circuit.channels.size - 1
+  for y in 200..650 by 15 {
+    circus.apply(:draw([line(850, F64(y), 1000, F64(y), width: 2.2)]))
+    for _ in 0..35 { circus.advance(20) }
+  }
+
+  expect circus.poster.circuit.vessel_flows()[0] > 90_000
+  expect circus.troupe.cells.count(it => it.place is :road(road) and road.channel == highway) > 30
+}
