@@ -108,3 +108,30 @@ test "a new vessel shares with its equal from the start, and doesn't make up for
 
   expect riders.size == 2 and riders.all((_, count) => count * 5 > riders.values().sum() * 2)
 }
+
+test "each road gets its share of its junction's cells, however often the poster changes" (
+  doodles: [Doodle; 4],
+) {
+  strokes = [crossbar] + strokes_of(doodles, each(Board.all))
+  (circuit, retouched) = (Circuit(strokes), Circuit(strokes + [line(1000, 150, 1050, 150)]))
+  links = circuit.traffic.links
+  var troupe = Troupe(), entries = List.filled(links.size, 0)
+  for _ in 0..60 {
+    troupe.reroute(circuit, retouched)
+    troupe.reroute(retouched, circuit)
+    before = troupe.cells.map(it => if it.place is :road(road) { some(road.stretch) } else { none })
+    _ = troupe.advance(circuit, 200)
+    for i, cell in troupe.cells {
+      if cell.place is :road(road) and road.stretch != before[i] { entries[road.stretch] += 1 }
+    }
+  }
+
+  expect entries.sum() > 100
+  for i, link in links {
+    exits = List.filled_by(links.size, j => j).filter(j => links[j].from == link.from)
+    share = F64(link.flow) / F64(max(exits.sum(j => links[j].flow), 1))
+
+    // Each road's first cell may jump the queue.
+    expect F64(entries[i]).is_near(share * F64(exits.sum(j => entries[j])), F64(exits.size + 1))
+  }
+}
