@@ -76,7 +76,7 @@ test "a cell that takes the long way round the border is slow, but gets home" {
     ((from, via, to, width)) => Doodle { from, via, to, width: u8(width) }
   )
   circuit = Circuit([crossbar] + strokes_of(doodles, :border))
-  expect seconds_to_get_home(circuit, circuit, 120) is some(81..=90)
+  expect seconds_to_get_home(circuit, circuit, 120) is some(71..=80)
 }
 
 test "when the last vessel goes, its passengers parachute to their seats" {

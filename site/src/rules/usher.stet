@@ -1,5 +1,6 @@
 // Decides who goes when, and which way: out of the seats, into the cannon and through each
 // junction.
+import ./circuit { Stretch }
 import ./traffic { Link }
 
 // These are all in milliseconds. The heart squeezes at the start of each beat.
@@ -13,8 +14,8 @@ pub type Usher {
   next_admission: Int = 0,
   next_shot: Int = 0,
   is_holding_seats: Bool = false,
-  // How many cells have gone down each link since the poster last changed.
-  sent: Map<Int, Int> = Map(),
+  // How many cells each link is short of its share. One that has never had a cell isn't here.
+  owed: Map<Int, F64> = Map(),
 }
 
 pub fn Usher.new() -> Usher { Usher {} }
@@ -39,21 +40,36 @@ pub fn Usher.fires(edit self) -> Bool {
   true
 }
 
-// Picks the exit that's furthest behind its share. The newest wins a tie, so a new vessel gets the
-// very next cell.
+// A new exit gets the very next cell, so that its color starts to arrive. Otherwise this picks the
+// one that's owed the most.
 pub fn Usher.direct(edit self, links: [Link], junction: Int) -> Int {
   claim links[result].from == junction
 
-  var best: Int? = none, least = F64.infinity()
-  for i, link in links {
-    if link.from != junction { continue }
-    served = if link.flow == 0 { F64.infinity() } else { F64(@sent.get(i) else 0) / F64(link.flow) }
-    if served <= least { (best, least) = (i, served) }
+  exits = List.filled_by(links.size, i => i).filter(i => links[i].from == junction)
+  open = exits.filter(i => links[i].flow > 0)
+  if open.is_empty() {
+    return exits.last() else panic("every junction but home has a way out")
   }
 
-  exit = best else panic("every junction but home has a way out")
-  @sent.get_or_insert(exit, 0) += 1
+  if open.last_where(i => not @owed.has(i)) is some(newest) {
+    @owed[newest] = 0.0
+    return newest
+  }
+
+  // Exits that have gone may have left the others all ahead, or all behind.
+  drift = open.sum(i => @owed[i]) / F64(open.size)
+  total = F64(open.sum(i => links[i].flow))
+  for i in open { @owed[i] += F64(links[i].flow) / total - drift }
+  exit = open.max_by(i => @owed[i]) else panic("some exit is open")
+  @owed[exit] -= 1.0
   exit
 }
 
-pub fn Usher.forget_links(edit self) { @sent.clear() }
+// A change renumbers the links. Each exit that's still there keeps its place in the queue.
+pub fn Usher.carry_over(edit self, before: [Stretch], after: [Stretch]) {
+  kept = Map.of(@owed.keys(), i => (before[i].way_in(), @owed[i]))
+  @owed.clear()
+  for i, stretch in after {
+    if kept.get(stretch.way_in()) is some(cells) { @owed[i] = cells }
+  }
+}

@@ -1,6 +1,7 @@
-test "cells are dealt out in proportion to the flows, and none to a dry exit" {
+test "after a first cell each, exits are dealt cells by their flows, and a dry one gets none" {
   links = [700, 0, 290, 10].map(flow => Link { from: 1, to: 0, pull: 1, flow })
   var usher = Usher(), dealt = [0; 4]
+  for newest in [3, 2, 0] { expect usher.direct(links, 1) == newest }
   for _ in 0..100 { dealt[usher.direct(links, 1)] += 1 }
   expect dealt == [70, 0, 29, 1]
 }
