@@ -72,3 +72,14 @@ test "a hairline blushes with dark cuts on a pale wash" {
   greens = List.filled_by(12, i => color_on(tab, "drawing", 200.0 + F64(i), 321).g)
   expect greens.any(green => green > 210) and greens.any(green => green < 180)
 }
+
+test "on a phone, a tap on a cell picks it even if the finger slips five pixels" {
+  tab = open_circus()
+  tab.resize(390, 800)
+  tab.click("Fat shortcut")
+  wait(9s)
+  tab.finger_down(css(".poster"), 187, 72)
+  tab.finger_move(css(".poster"), 192, 72)
+  tab.finger_up()
+  expect vessel_count(tab) == 1 and tab.is_visible("Lights up")
+}
