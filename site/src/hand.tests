@@ -1,5 +1,7 @@
 import test_tabs { css, wait }
-import ./gestures { color_on, crimson, draw_line, open_circus, point_to, uninked, vessel_count }
+import ./gestures {
+  color_on, crimson, draw_line, open_circus, point_to, scale_of, uninked, vessel_count,
+}
 
 with test_tabs
 
@@ -82,4 +84,32 @@ test "on a phone, a tap on a cell picks it even if the finger slips five pixels"
   tab.finger_move(css(".poster"), 192, 72)
   tab.finger_up()
   expect vessel_count(tab) == 1 and tab.is_visible("Lights up")
+}
+
+test "on any screen, a touch that stays within ten pixels is a click, and a longer one draws" {
+  set_time_limit(120s)
+  tab = open_circus()
+  tab.resize(each(320, 700, 1280), 800)
+  var strokes = 0
+  for slip in [0.0, 4.0, 9.0, 14.0] {
+    for comes_back in [false, true] {
+      if tab.is_visible("Follow a cell") { tab.click("Follow a cell") }
+      (x, y) = (100.0 * scale_of(tab), F64(700 - 400 * strokes) * scale_of(tab))
+      tab.finger_down(css(".poster"), x, y)
+      tab.finger_move(css(".poster"), x + slip, y)
+      if comes_back { tab.finger_move(css(".poster"), x, y) }
+      tab.finger_up()
+
+      // A click on bare paper brings the lights up.
+      if slip > 10.0 { strokes += 1 }
+      expect vessel_count(tab) == strokes and tab.is_visible("Follow a cell") == (slip <= 10.0)
+    }
+  }
+}
+
+test "a tiny detail can be drawn on a phone, where a click would have nothing to do" {
+  tab = open_circus()
+  tab.resize(390, 800)
+  draw_line(tab, 100, 700, 25, 200ms)
+  expect vessel_count(tab) == 1
 }
