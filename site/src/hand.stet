@@ -16,6 +16,8 @@ data Gesture {
   pointer: Int,
   brush: Brush,
   start: Point,
+  // Whether the pointer has stayed close to the start all along.
+  is_click: Bool = true,
   // Cells move quickly, so a click picks the one that was there when it began.
   cell: Int?,
 }
@@ -45,6 +47,8 @@ pub fn press(event: PointerEvent) {
 pub fn move(event: PointerEvent) {
   if edit @gesture is some(held) and held.pointer == event.id {
     held.brush.move_to(point_of(event), event.time_stamp)
+    slip = held.start.distance(point_of(event))
+    if slip > longest_click * units_per_pixel(event) { held.is_click = false }
   }
 }
 
@@ -52,11 +56,12 @@ pub fn lift(event: PointerEvent) {
   if @gesture?.pointer != event.id { return }
   move(event)
   ended = @gesture.take() else return
-  is_click = ended.start.distance(point_of(event)) <= longest_click * units_per_pixel(event)
-  if ended.brush.stroke() is some(stroke) {
-    show.draw([stroke])
-  } else if is_click and (ended.cell is not none or show.star is not none) {
+
+  // On a small screen a click can slip far enough to make a stroke, so the click comes first.
+  if ended.is_click and (ended.cell is not none or show.star is not none) {
     show.follow(ended.cell)
+  } else if ended.brush.stroke() is some(stroke) {
+    show.draw([stroke])
   } else {
     show.say(ringmaster.too_short)
   }
