@@ -81,3 +81,9 @@ test "a stroke that tunnels under the ring joins nothing on its way" {
   tunnel = Plumbing([line(380, 500, 820, 500)]).channels.last() else panic("there's a vessel")
   expect tunnel.points.any(paper.is_in_ring) and tunnel.junctions.size == 2
 }
+
+test "a stroke that starts on a highway joins it, though a hairline's middle is nearer" {
+  earlier = [line(100, 200, 400, 200, width: 28.0), line(261, 100, 261, 400, width: 2.2)]
+  branch = Plumbing(earlier + [line(250, 213, 150, 400)]).channels.last()
+  expect branch?.points.first() == Point(250, 200)
+}
