@@ -87,3 +87,29 @@ test "a stroke that starts on a highway joins it, though a hairline's middle is 
   branch = Plumbing(earlier + [line(250, 213, 150, 400)]).channels.last()
   expect branch?.points.first() == Point(250, 200)
 }
+
+type Offset = Int where -30 <= it <= 30
+
+test "a stroke joins the vessels if it starts within 9 of any of their walls, and only then" (
+  doodles: [Doodle; 6],
+  starts: [(Offset, Offset); 8],
+) {
+  strokes = strokes_of(doodles, :grid)
+  vessels = Plumbing(strokes).channels.filter(it => it.kind is :vessel(_))
+  for (x, y) in starts {
+    start = Point(F64(160 + x), F64(360 + y))
+    var within_reach = List<Point>()
+    for vessel in vessels {
+      for i, point in vessel.points {
+        if point.distance(start) - vessel.widths[i] / 2.0 <= 9.0 { within_reach.push(point) }
+      }
+    }
+
+    channels = Plumbing(strokes + [line(start.x, start.y, 160, 600)]).channels
+    added = channels[channels.size - 1]
+    meeting =
+      channels.count(it => it.kind is :vessel(_) and it.junctions.values().has(added.junctions[0]))
+    expect (meeting > 1) == not within_reach.is_empty()
+    expect meeting == 1 or within_reach.any(it => it.distance(added.points[0]) < 0.001)
+  }
+}
