@@ -25,6 +25,10 @@ pub data Channel {
   levels: (F64, F64) = (0.0, 0.0),
 }
 
+fn Channel.radius_at(self, index: Int) -> F64 {
+  if @kind is :vessel(_) { @widths[index] / 2.0 } else { 0.0 }
+}
+
 pub spec fn Channel.has_its_widths(self) -> Bool {
   if @kind is :vessel(_) {
     @widths.size == @points.size and @points.size >= 2
@@ -165,7 +169,8 @@ fn Plumbing.connect(edit self, hookup: Hookup, end: Point) -> Int {
   if hookup is :from_cannon {
     @lay(Channel { kind: :flight, points: flight_to(end) }, cannon, junction)
   } else {
-    mouth = @nearest(end, kind => kind is :vein) else panic("the great veins are laid first")
+    mouth = @nearest(end, F64.infinity(), kind => kind is :vein)
+      else panic("the great veins are laid first")
     points = vein_between(end, @point_at(mouth))
     @lay(Channel { kind: :vein, points }, junction, @junction_at(mouth))
   }
@@ -205,12 +210,11 @@ spec fn Plumbing.kind_at(self, spot: Spot) -> Kind? { @channels.get(spot.channel
 fn Plumbing.point_at(self, spot: Spot) -> Point { @channels[spot.channel].points[spot.index] }
 
 fn Plumbing.vessel_near(self, end: Point) -> Hookup? {
-  spot = try @nearest(end, kind => kind is :vessel(_))
-  gap = @point_at(spot).distance(end) - @channels[spot.channel].widths[spot.index] / 2.0
-  if gap <= reach { :onto(spot) } else { none }
+  :onto(try @nearest(end, reach, kind => kind is :vessel(_)))
 }
 
-fn Plumbing.nearest(self, target: Point, is_wanted: fn(Kind) -> Bool) -> Spot? {
+// The nearest spot whose wall is no further than `max_gap` from the target.
+fn Plumbing.nearest(self, target: Point, max_gap: F64, is_wanted: fn(Kind) -> Bool) -> Spot? {
   claim if result is some(spot) { @kind_at(spot) is some(kind) and is_wanted(kind) }
 
   var best: Spot? = none, least = F64.infinity()
@@ -218,7 +222,9 @@ fn Plumbing.nearest(self, target: Point, is_wanted: fn(Kind) -> Bool) -> Spot? {
     if not is_wanted(channel.kind) { continue }
     for index, point in channel.points {
       distance = point.distance(target)
-      if distance < least { (best, least) = (Spot { channel: number, index }, distance) }
+      if distance < least and distance - channel.radius_at(index) <= max_gap {
+        (best, least) = (Spot { channel: number, index }, distance)
+      }
     }
   }
 
