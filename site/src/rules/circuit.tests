@@ -58,3 +58,16 @@ test "there's no way from the cannon to a vein but through a drawn vessel" (dood
     }
   }
 }
+
+// Equal dashes that don't touch, down one column and up the next, so each vein joins the last.
+fn dashes(count: Size, length: F64, width: F64) -> List<Stroke> {
+  List.filled_by(count, i => {
+    row = if i / 25 % 2 == 0 { i % 25 } else { 24 - i % 25 }
+    (x, y) = (F64(420 - i / 25 * 124), F64(60 + row * 32))
+    line(x, y, x - length, y, width: width)
+  })
+}
+
+test "fifty equal highways get a fiftieth each" {
+  for flow in Circuit(dashes(50, 93.0, 28.0)).vessel_flows() { expect 1990 <= flow <= 2010 }
+}
