@@ -1,4 +1,6 @@
+import ./point { Point }
 import ./samples { Board, Doodle, line, strokes_of }
+import ./stroke { Dab }
 import ./traffic { whole_flow }
 
 fn percents(strokes: [Stroke]) -> List<Int> {
@@ -70,4 +72,34 @@ fn dashes(count: Size, length: F64, width: F64) -> List<Stroke> {
 
 test "fifty equal highways get a fiftieth each" {
   for flow in Circuit(dashes(50, 93.0, 28.0)).vessel_flows() { expect 1990 <= flow <= 2010 }
+}
+
+test "only the vessels compete, so equal ones share equally and cells spend all their load in them" (
+  count: u8,
+  length: u8,
+  width: u8,
+) {
+  strokes = dashes(1 + Int(count) % 75, F64(15 + length % 14 * 6), F64(width))
+  circuit = Circuit(strokes)
+  share = F64(whole_flow) / F64(strokes.size)
+  for flow in circuit.vessel_flows() { expect F64(flow).is_near(share, share / 200.0) }
+  for stretch in circuit.stretches {
+    match circuit.channels[stretch.channel].kind {
+      :flight => expect stretch.pressures.1 > 0.995
+      :vein => expect stretch.pressures.0 < 0.005
+      :vessel(_) => {}
+    }
+  }
+}
+
+// A flight's flow comes from a tiny fall in pressure, which rounding could swamp.
+test "the two longest hairlines that fit on a poster still share by their lengths" {
+  strokes = [3987, 7987].map(size => {
+    dabs =
+      List.filled_by(size, i => Dab { at: Point(F64(100 + i % 2 * 6), F64(size / 10)), width: 2.2 })
+    Stroke { pigment: :teal, dabs }
+  })
+
+  // With the entrance, they're 4,000 and 8,000 segments long.
+  expect (Circuit(strokes).vessel_flows()[0] - 66_667).abs() < 20
 }
