@@ -4,8 +4,10 @@ import ./pressure { Pipe, is_ranking, pressures, ranks }
 import ./stroke { Stroke }
 import ./traffic { Link, Traffic, home }
 
-// Flights and veins hardly resist, so it's only the artist's vessels that compete.
-const open_road = 1e8
+// Flights and veins hardly resist, so it's only the artist's vessels that compete. That has to hold
+// for a chain of 200 veins, each fed by a fat dash. Much more, and rounding would blur a hairline's
+// flow.
+const open_road = 1e11
 
 // Every vessel resists as if it were this many segments longer, or a dot would outdo any road.
 const entrance = 14.0
