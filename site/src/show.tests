@@ -99,6 +99,13 @@ test "after a reload, an act is undone a stroke at a time, and Redo and a Clear 
   expect vessel_count(tab) == 0 and tab.is_disabled("Undo")
 }
 
+test "one stray click on Clear, and then a reload, doesn't lose the poster" {
+  tab = open_circus()
+  for button in ["Seal", "Clear"] { tab.click(button) }
+  tab.reload()
+  expect vessel_count(tab) == 14
+}
+
 test "an Undo and a Redo are each saved" {
   tab = open_circus()
   for button in ["Seal", "Undo", "Redo"] { tab.click(button) }
