@@ -1,7 +1,12 @@
+import widgets/dialog
 import ./commands
 import ./panel
 import ./roll_call { RollCall }
+import ./show
 import ./stage { Stage }
+
+// A reload forgets how to undo a Clear, so the page never makes one without a yes.
+claim before show.clear() { dialog.confirm returned true }
 
 view Page() {
   <main class="circus dark" on.keydown={commands.hear(event)}>
