@@ -20,5 +20,6 @@ view Page() {
       <section><RollCall/></section>
       <section><h2>"To the printer"</h2><panel.Printer/></section>
     </aside>
+    <dialog.ConfirmDialog/>
   </main>
 }

@@ -1,5 +1,6 @@
 // The controls beside the poster.
 import icons { Icon }
+import widgets/dialog
 import ./hand
 import ./paint/vessels { rgb_of }
 import ./rules/acts { Act }
@@ -37,6 +38,18 @@ pub view Ringmaster() {
   <p class="ringmaster" role="status">{show.remark}</p>
 }
 
+fn ask_to_clear() {
+  detail = "Undo can bring it back, until you reload, leave, or draw in another tab."
+  if await dialog.confirm(
+    "Clear the poster?",
+    detail: detail,
+    accept: "Clear it",
+    is_destructive: true,
+  ) {
+    show.clear()
+  }
+}
+
 pub view Tools() {
   <div class="buttons tools">
     <button disabled={not show.circus.poster.can_undo()} on.click={show.undo()}>
@@ -45,7 +58,7 @@ pub view Tools() {
     <button disabled={not show.circus.poster.can_redo()} on.click={show.redo()}>
       <Icon name={icons.redo_2}/>"Redo"
     </button>
-    <button disabled={show.vessel_count == 0} on.click={show.clear()}>
+    <button disabled={show.vessel_count == 0} on.click={await ask_to_clear()}>
       <Icon name={icons.eraser}/>"Clear"
     </button>
     <button class.primary={show.is_paused} on.click={show.toggle_pause()}>

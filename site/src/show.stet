@@ -76,7 +76,9 @@ pub fn redo() {
   if @circus.poster.can_redo() { apply(:redo) }
 }
 
-pub fn clear() { apply(:clear) }
+pub fn clear() {
+  if @vessel_count > 0 { apply(:clear) }
+}
 
 // A frozen tab misses what the others save. This puts that up, and returns whether there was any.
 fn catch_up() -> Bool {

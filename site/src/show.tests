@@ -11,6 +11,10 @@ fn cross_section(tab: BrowserTab) -> List<TestColor> {
   List.filled_by(8, i => color_on(tab, "drawing", 250, 300.0 + F64(i) * 5.0))
 }
 
+fn clear_poster(tab: BrowserTab) {
+  for button in ["Clear", "Clear it"] { tab.click(button) }
+}
+
 test "a fat shortcut drains a vessel, and Undo brings back the very same color" {
   tab = open_circus()
   draw_line(tab, 100, 300, 300, 1s)
@@ -47,7 +51,7 @@ test "an act and a Clear are each undone in one step, and Undo stops at the blan
   expect ["Undo", "Redo", "Clear"].all(button => tab.is_disabled(button))
   tab.click("Seal")
   expect vessel_count(tab) == 14
-  tab.click("Clear")
+  clear_poster(tab)
   expect vessel_count(tab) == 0 and announcement(tab) == "Reeled in, with 0 passengers sent home."
   tab.press("ctrl+z")
   expect vessel_count(tab) == 14
@@ -93,7 +97,7 @@ test "after a reload, an act is undone a stroke at a time, and Redo and a Clear 
   expect tab.is_disabled("Redo")
   tab.click("Undo")
   expect vessel_count(tab) == 13
-  tab.click("Clear")
+  clear_poster(tab)
   expect tab.is_enabled("Undo")
   tab.reload()
   expect vessel_count(tab) == 0 and tab.is_disabled("Undo")
@@ -104,6 +108,16 @@ test "one stray click on Clear, and then a reload, doesn't lose the poster" {
   for button in ["Seal", "Clear"] { tab.click(button) }
   tab.reload()
   expect vessel_count(tab) == 14
+}
+
+test "a Clear does nothing if it's declined, or if another tab gets there first" {
+  (first, second) = (open_circus(), open_circus())
+  for button in ["Seal", "Clear", "Cancel"] { first.click(button) }
+  expect vessel_count(first) == 14
+  first.click("Clear")
+  clear_poster(second)
+  first.click("Clear it")
+  expect vessel_count(first) == 0 and first.is_disabled("Undo")
 }
 
 test "an Undo and a Redo are each saved" {
@@ -131,7 +145,7 @@ test "the show waits while its tab is hidden, and doesn't race to catch up" {
 test "only the tab that cleared the poster can undo that" {
   (first, second) = (open_circus(), open_circus())
   first.click("Seal")
-  second.click("Clear")
+  clear_poster(second)
   expect vessel_count(first) == 0 and first.is_disabled("Undo")
   second.click("Undo")
   expect vessel_count(first) == 14
@@ -165,7 +179,7 @@ test "no change takes away work that its tab hasn't shown, and a new stroke goes
   tab.click("Undo")
   tab.store(:local, "poster", json.encode(Saved { strokes: theirs }), is_heard: false)
 
-  tab.click(button)
+  if button == "Clear" { clear_poster(tab) } else { tab.click(button) }
   var strokes: List<Stroke> = theirs
   if button == "Fat shortcut" { strokes += Act.shortcut.strokes() }
   expect vessel_count(tab) == strokes.size
