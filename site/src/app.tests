@@ -40,3 +40,9 @@ test "the page survives being prodded at random" {
   tab.click("Seal")
   tab.run_random_steps(30)
 }
+
+test "the keyboard alone can draw a vessel" {
+  tab = open_circus()
+  for key in ["tab", "space", "right", "right", "right", "right", "space"] { tab.press(key) }
+  expect vessel_count(tab) == 1
+}
