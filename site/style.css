@@ -43,6 +43,33 @@ body {
   pointer-events: none;
 }
 
+/* The nib and its legend show that the poster has the focus. */
+.poster:not(:has(.nib)) { outline: none; }
+
+.nib {
+  position: absolute;
+  box-sizing: content-box;
+  aspect-ratio: 1;
+  border: 3px solid #1b2a4a;
+  border-radius: 50%;
+  outline: 2px solid white;
+  translate: -50% -50%;
+  pointer-events: none;
+}
+
+.nib.down { border-color: #c8202f; background: #c8202f; }
+
+.legend {
+  position: absolute;
+  inset: 0 0 auto;
+  max-width: none;
+  margin: 0;
+  padding: 2px 8px;
+  background: #1b2a4a;
+  text-align: center;
+  pointer-events: none;
+}
+
 .panel {
   position: relative;
   display: grid;

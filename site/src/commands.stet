@@ -1,6 +1,7 @@
 // The keyboard's shortcuts.
 import widgets/shortcuts { Command, Listener }
 import ./hand
+import ./nib
 import ./show
 
 type Order = undo | redo | pause | cancel
@@ -22,6 +23,7 @@ pub fn hear(key: KeyEvent) {
     :pause => show.toggle_pause()
     :cancel => {
       hand.let_go()
+      nib.let_go()
       show.follow(none)
     }
   }

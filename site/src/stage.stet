@@ -7,6 +7,7 @@ import ./paint/invitation { paint_invitation }
 import ./paint/spotlight { paint_spotlight }
 import ./paint/reel { paint_reeling }
 import ./hand
+import ./nib { Nib }
 import ./paint/vessels { paint_draft, paint_drawing }
 import ./paint/cells { paint_performance }
 
@@ -64,9 +65,10 @@ fn rest() {
 }
 
 fn paint_live(pen: Pen) {
-  if show.vessel_count == 0 and hand.draft is none and show.reel is none { paint_invitation(pen) }
+  draft = if hand.draft is none { nib.draft } else { hand.draft }
+  if show.vessel_count == 0 and draft is none and show.reel is none { paint_invitation(pen) }
   if show.reel is some(reel) { paint_reeling(pen, reel.vessels, reel.progress) }
-  if hand.draft is some(stroke) { paint_draft(pen, stroke) }
+  if draft is some(stroke) { paint_draft(pen, stroke) }
   paint_performance(pen, show.circus)
   if show.star is some(number) { paint_spotlight(pen, show.circus, number) }
 }
@@ -74,9 +76,16 @@ fn paint_live(pen: Pen) {
 pub view Stage() {
   <div
     class="poster"
-    role="img"
+    role="application"
+    tabindex="0"
     aria-label="A circus poster with {show.vessel_count.with_noun("vessel", "vessels")}"
-    on.pointerdown={hand.press(event)}
+    on.keydown={nib.press(event)}
+    on.keyup={nib.release(event)}
+    on.blur={nib.put_away()}
+    on.pointerdown={
+      nib.put_away()
+      hand.press(event)
+    }
     on.pointermove={hand.move(event)}
     on.pointerup={hand.lift(event)}
     on.pointercancel={hand.interrupt(event)}
@@ -84,5 +93,6 @@ pub view Stage() {
     for layer in Layer.all {
       <canvas class={layer.name} on.mount={await keep_painted(element, layer)}></canvas>
     }
+    <Nib/>
   </div>
 }
