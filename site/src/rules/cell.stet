@@ -1,5 +1,5 @@
 // One red cell, and its commute.
-import ./circuit { Circuit }
+import ./circuit { Circuit, Stretch }
 import ./commute { is_next_stop, stop_at }
 import ./point { Point, along }
 import ./traffic { home, whole_flow }
@@ -155,11 +155,20 @@ pub spec fn is_carried_over(before: Place, after: Place, circuit: Circuit) -> Bo
     (:road(a), :road(b)) => b.channel == a.channel
       and identical(b.position, a.position)
       and 0 <= b.stretch < circuit.stretches.size
-      and circuit.stretches[b.stretch].covers(b.channel, b.position)
-    (:road(a), :parachute(_, _)) =>
-      not circuit.stretches.any(it => it.covers(a.channel, a.position))
+      and b.lies_on(circuit.stretches[b.stretch])
+    (:road(a), :parachute(_, _)) => not circuit.stretches.any(it => a.lies_on(it))
     else => identical(before, after)
   }
+}
+
+// This doesn't call `covers`, so that a slip there can't change the claim too.
+spec fn Road.lies_on(self, stretch: Stretch) -> Bool {
+  @channel == stretch.channel
+    and if stretch.start < stretch.end {
+      F64(stretch.start) <= @position <= F64(stretch.end)
+    } else {
+      F64(stretch.end) <= @position <= F64(stretch.start)
+    }
 }
 
 pub fn Road.point(self, circuit: Circuit) -> Point {

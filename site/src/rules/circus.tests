@@ -110,3 +110,20 @@ test "a highway stays busy while the artist hatches with quick hairlines" {
   expect circus.poster.circuit.vessel_flows()[0] > 90_000
   expect circus.troupe.cells.count(it => it.place is :road(road) and road.channel == highway) > 30
 }
+
+test "Undo sends home just those whose channel has gone, and drawing sends nobody" (
+  doodles: [Doodle; 6],
+) {
+  board = each(Board.all)
+  var circus = Circus(strokes_of(doodles[..3], board))
+  for change in [Change.draw(strokes_of(doodles[3..], board)), :undo] {
+    for _ in 0..25 { circus.advance(400) }
+    before = copy circus.troupe.cells
+    circus.apply(change)
+    for i, cell in before {
+      :road(road) = cell.place else continue
+      has_gone = road.channel >= circus.poster.circuit.channels.size
+      expect (circus.troupe.cells[i].place is :parachute(_, _)) == has_gone
+    }
+  }
+}
