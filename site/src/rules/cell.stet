@@ -82,16 +82,28 @@ pub fn Cell.advance(edit self, circuit: Circuit, edit usher: Usher, seconds: F64
   }
 }
 
-// A cell gets on at the cannon and off at home, and leaves each junction that it enters.
+// A cell gets on at the cannon and off at home, and leaves each junction that it enters. It
+// enters a stretch only at its start, and leaves only at its end.
 pub spec fn keeps_to_the_roads(before: Place, after: Place, circuit: Circuit) -> Bool {
   links = circuit.traffic.links
   match (before, after) {
     (:road(a), :road(b)) => a.stretch == b.stretch
-      or (links.get(a.stretch) is some(entered) and links.get(b.stretch)?.from == entered.to)
-    (:road(a), _) => links.get(a.stretch)?.to == home
-    (_, :road(b)) => links.get(b.stretch)?.from == circuit.traffic.cannon
+      or (links.get(a.stretch) is some(entered)
+        and links.get(b.stretch)?.from == entered.to
+        and a.has_finished(circuit)
+        and b.is_starting(circuit))
+    (:road(a), _) => links.get(a.stretch)?.to == home and a.has_finished(circuit)
+    (_, :road(b)) => links.get(b.stretch)?.from == circuit.traffic.cannon and b.is_starting(circuit)
     else => true
   }
+}
+
+spec fn Road.is_starting(self, circuit: Circuit) -> Bool {
+  circuit.stretches.get(@stretch) is some(stretch) and identical(@position, F64(stretch.start))
+}
+
+spec fn Road.has_finished(self, circuit: Circuit) -> Bool {
+  circuit.stretches.get(@stretch) is some(stretch) and @position == F64(stretch.end)
 }
 
 // A cell that's on a road is in a stretch of this circuit, and is shown on that stretch's channel.
