@@ -9,17 +9,34 @@ It's a web page written in Stet, whose pages are experimental. It has been tried
     stet test           # the page tests need Chromium
     stet prove
 
+## Questions for the owner
+
+- **May a vessel be hidden?** A stroke can run under the ring or the banner. A fat one there can take
+  99% of the traffic while hardly showing, and an end near the ring's edge may join it unseen. The
+  alternative is to cut strokes at those edges.
+- **Should Undo and Redo outlast a reload?** Only the present strokes are saved, so whatever is
+  cleared or undone at that moment is gone. The alternative is to save the steps too.
+- **Should the poster outlast a crash?** A browser that's killed can lose the last minute of strokes.
+  Stet's `:unsent` storage would keep them, but saved posters would have to be moved there.
+- **Should an unfinished stroke be kept?** One that overfills the poster is refused whole, and a
+  pointer's is dropped if the touch is interrupted or the window loses the focus.
+
 ## How to use it
 
 - **Draw** anywhere outside the ring. Slow strokes are wide and busy, and quick ones are hairlines.
   Cells are fired to where a stroke starts, and a vein takes them home from where it ends.
 - **Shade by diverting traffic.** Start or end a stroke on another vessel to make a junction. A fat
-  branch leaves the vessel pale on one side of it. Lines that merely cross don't join.
+  branch leaves the vessel pale on one side of it. Lines that merely cross don't join. Blood has to
+  run downhill, so a joined stroke may flow backward, and if its ends touch two places that are
+  about equally far downstream, only its start joins.
 - **For the surprise,** bring on the Lion, wait for its color, and then add the Fat shortcut.
 - **Click a cell** and a spotlight follows it, in slow motion through the heart and lungs. Escape or
   a click on bare paper brings the lights up. P pauses the show.
+- **With no pointer,** Tab to the poster. Arrows move a nib, Space starts and ends a stroke, 1, 2 and
+  3 set its width, and Enter follows the nearest cell.
 - **Undo** (Ctrl or ⌘ Z) reels in the last vessel, and its passengers parachute to their seats. Add
-  Shift to redo. A ready-made act is one step, and so is Clear. Undo remembers the last 1,000 steps.
+  Shift to redo. A ready-made act is one step, and so is Clear, which asks first. Undo remembers
+  the last 1,000 steps.
 - **Save poster** downloads a 2400 × 1800 PNG, with your own words on the banner.
 
 The browser keeps your strokes, and its tabs share them. After a reload or another tab's change, the
@@ -35,32 +52,35 @@ The proofs cover calls that return. That nothing panics is only tested.
 | Rule | Proved | Only tested |
 |-|-|-|
 | The number of cells never changes. | There are always 200, and the counts for the four stages add up to that. | That the page shows those counts. |
-| Whatever enters a junction leaves it. | The flow into each junction equals the flow out, exactly, and all that leaves the cannon comes home. A moving cell gets on the roads only at the cannon, goes from a stretch only to one that leaves the junction at its end, and gets off only at home. | That the junctions are where the lines meet, that the flow divides by width and length as it would in real pipes, and that every cell does get home. That each junction has a way out is checked whenever the flow is worked out. |
-| Every round trip goes right heart, lungs, left heart, drawing. | As time passes, a cell stays in its stage and chamber, or goes to the next. It leaves the cannon only on a flight, leaves a flight only for a vessel, and gets home only by a vein. Changing the poster changes no cell's stage, and swaps no road under a cell. | That each stroke makes one vessel, where it was drawn, and that the spotlight shows the chambers. |
+| Whatever enters a junction leaves it. | The flow into each junction equals the flow out, exactly, and all that leaves the cannon comes home. A moving cell gets on the roads only at the cannon, goes from a stretch only to one that leaves the junction at its end, and gets off only at home. It enters each stretch at its start, and leaves at its end. | That the junctions are where the lines meet, that the flow divides by width and length as it would in real pipes, that the cells divide as the flow does, and that every cell does get home. That each junction has a way out is checked whenever the flow is worked out. |
+| Every round trip goes right heart, lungs, left heart, drawing. | As time passes, a cell stays in its stage and chamber, or goes to the next. It leaves the cannon only on a flight, leaves a flight only for a vessel, and gets home only by a vein, though it may pass from a vein into another vessel first. Changing the poster changes no cell's stage, and swaps no road under a cell. | That each stroke makes one vessel, where it was drawn, and that the spotlight shows the chambers. |
 | The cells carry all the color. | As time passes, a tone deepens only where a cell has just passed. Drawing adds no color. Every tone is from 0 to 1,000, and there's one for each segment of each vessel, and none for a flight or a vein. | That a passing cell does deepen the tone, that it settles or fades to what its traffic keeps up, and that the cell is painted where it inks. |
-| Undo restores the earlier flow and color exactly. | Undoing a step leaves the strokes, flow and ink identical to what they were just before it. That holds after any drawing, clearing, Undo, Redo and waiting in between, as long as the step has stayed among the last 1,000. Redo likewise brings back what was there just before its Undo. A reopened poster is undone a stroke at a time, to the settled color. A cell whose road has gone gets a parachute, and no other cell is moved. | That parachutes land, that the buttons and keys make those changes, that the strokes are saved, and that the same ink paints the same pixels, even on a crowded poster. |
+| Undo restores the earlier flow and color exactly. | Undoing a step leaves the strokes, flow and ink identical to what they were just before it. That holds after any drawing, clearing, Undo, Redo and waiting in between, as long as the step has stayed among the last 1,000. Redo likewise brings back what was there just before its Undo. A reopened poster is undone a stroke at a time, to the settled color. A cell gets a parachute just if no stretch is left under it, and no other cell is moved. | That only the removed roads lose their stretches, that parachutes land, that the buttons and keys make those changes, that the strokes are saved, and that the same ink paints the same pixels, even on a crowded poster. |
 
 - The seats count as the queue for the right heart, and the roll call counts flights, veins and
   parachutes as part of the drawing. A blank poster has no round trips, so the cells wait.
 - A parachute is the one way back that may miss every vessel. It isn't counted as a trip.
 - Undo, Redo and reopening a poster put color back with no cell to bring it. Undo is exact even if
   the color was still arriving, and the cells then carry on from there.
-- A stroke may tunnel under the ring, and an end near the ring's edge may join it there.
+- A road that has never had a cell gets the next one at its junction, unless it's dry. So after an act
+  or a reload, the first cells go everywhere before the traffic settles.
+- A tab that has missed another's changes catches up first. It then adds a new stroke, but skips an
+  Undo, Redo or Clear.
 - A crowded poster's color is repainted less often, and on a full one it can be 18 frames behind.
   Drawing, Undo and Redo still show at once.
 
 The proofs stop at `Circus`, in rules/circus.stet, whose three methods are the page's only way to
-change the poster or the troupe. rules/undoing.stet has the proofs about runs of steps. The brush,
-the clock, storage and painting are only tested. The generated posters are drawn on a small grid,
-under and round the ring, along the border, and on both sides of the ring.
+change the poster or the troupe. rules/undoing.stet has the proofs about runs of steps. Of the page
+itself, it's proved only that it calls `show.clear` after a yes. The brush, the keys, the clock,
+storage and painting are only tested. The generated posters are drawn on a small grid, under and
+round the ring, along the border, and on both sides of the ring.
 
 ## Stet's parts
 
-The page uses the starter's look, icons, widgets/shortcuts and storage. It leaves out these, which
-might have fitted:
+The page uses the starter's look, icons, widgets/dialog, widgets/shortcuts and storage. It leaves out
+these, which might have fitted:
 
 - extra/undo, since its steps are private, and the proof of several Undos has to say what they hold.
 - extra/zoomable, since it pans by dragging, and here a drag draws.
 - widgets/toasts, since the ringmaster remarks on every stroke, and toasts would pile up.
-- widgets/dialog, since a Clear by mistake can be undone on the spot, and so needs no question.
 - extra/data_table, since the roll call is four steps in a fixed order, and not data to sort.
