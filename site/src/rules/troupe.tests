@@ -1,4 +1,5 @@
 import ./samples { Board, Doodle, line, strokes_of }
+import ./stroke
 
 fn run(edit troupe: Troupe, circuit: Circuit, seconds: Int) {
   for _ in 0..seconds * 10 { _ = troupe.advance(circuit, 100) }
@@ -109,10 +110,8 @@ test "a new vessel shares with its equal from the start, and doesn't make up for
   expect riders.size == 2 and riders.all((_, count) => count * 5 > riders.values().sum() * 2)
 }
 
-test "each road gets its share of its junction's cells, however often the poster changes" (
-  doodles: [Doodle; 4],
-) {
-  strokes = [crossbar] + strokes_of(doodles, each(Board.all))
+// Counts the cells that enter each road, while one more stroke is drawn and undone over and over.
+fn expect_fair_shares(strokes: [stroke.Stroke]) {
   (circuit, retouched) = (Circuit(strokes), Circuit(strokes + [line(1000, 150, 1050, 150)]))
   links = circuit.traffic.links
   var troupe = Troupe(), entries = List.filled(links.size, 0)
@@ -134,4 +133,17 @@ test "each road gets its share of its junction's cells, however often the poster
     // Each road's first cell may jump the queue.
     expect F64(entries[i]).is_near(share * F64(exits.sum(j => entries[j])), F64(exits.size + 1))
   }
+}
+
+test "each road gets its share of its junction's cells, however often the poster changes" (
+  doodles: [Doodle; 4],
+) {
+  expect_fair_shares([crossbar] + strokes_of(doodles, each(Board.all)))
+}
+
+test "a road whose flow is turned round and back doesn't jump the queue again" {
+  doodles = [(1, 1, 2, 0), (1, 0, 4, 3), (2, 0, 0, 16), (3, 5, 0, 0)].map(
+    ((from, via, to, width)) => Doodle { from, via, to, width: u8(width) }
+  )
+  expect_fair_shares([crossbar] + strokes_of(doodles, :border))
 }
