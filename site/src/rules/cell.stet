@@ -142,7 +142,7 @@ fn place_after(room: Room, circuit: Circuit, edit usher: Usher) -> Place? {
 }
 
 fn road_from(junction: Int, circuit: Circuit, edit usher: Usher) -> Road {
-  stretch = usher.direct(circuit.traffic.links, junction)
+  stretch = usher.direct(circuit.traffic.links, circuit.stretches, junction)
   chosen = circuit.stretches[stretch]
   Road { stretch, channel: chosen.channel, position: F64(chosen.start) }
 }

@@ -19,9 +19,6 @@ pub data Stretch { channel: Int, start: Int, end: Int, pressures: (F64, F64) = (
 pub fn Stretch.low(self) -> Int { min(@start, @end) }
 pub fn Stretch.high(self) -> Int { max(@start, @end) }
 
-// Where a stretch starts and which way it heads, which a new junction further along doesn't change.
-pub fn Stretch.way_in(self) -> (Int, Int, Bool) { (@channel, @start, @start < @end) }
-
 pub fn Stretch.covers(self, channel: Int, position: F64) -> Bool {
   @channel == channel and F64(@low()) <= position <= F64(@high())
 }

@@ -86,6 +86,6 @@ pub fn Troupe.reroute(edit self, before: Circuit, after: Circuit) {
   claim every i, cell in old @cells { @cells[i].place.stage() == cell.place.stage() }
   claim every i, cell in old @cells { is_carried_over(cell.place, @cells[i].place, after) }
 
-  @usher.carry_over(before.stretches, after.stretches)
+  @usher.keep_channels(after.channels.size)
   for edit cell in @cells { cell.reroute(before, after) }
 }

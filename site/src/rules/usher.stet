@@ -9,13 +9,20 @@ pub const squeeze_length = 440
 const between_shots = 14
 const between_admissions = 40
 
+// An exit from a junction. Unlike a link's number, this stays the same when the poster changes.
+data Way { channel: Int, start: Int, is_forward: Bool }
+
+fn way_into(stretch: Stretch) -> Way {
+  Way { channel: stretch.channel, start: stretch.start, is_forward: stretch.start < stretch.end }
+}
+
 pub type Usher {
   pub readonly clock: Int = 0,
   next_admission: Int = 0,
   next_shot: Int = 0,
   is_holding_seats: Bool = false,
-  // How many cells each link is short of its share. One that has never had a cell isn't here.
-  owed: Map<Int, F64> = Map(),
+  // How many cells each exit is short of its share. One that has never had a cell isn't here.
+  owed: Map<Way, F64> = Map(),
 }
 
 pub fn Usher.new() -> Usher { Usher {} }
@@ -42,7 +49,7 @@ pub fn Usher.fires(edit self) -> Bool {
 
 // A new exit gets the very next cell, so that its color starts to arrive. Otherwise this picks the
 // one that's owed the most.
-pub fn Usher.direct(edit self, links: [Link], junction: Int) -> Int {
+pub fn Usher.direct(edit self, links: [Link], stretches: [Stretch], junction: Int) -> Int {
   claim links[result].from == junction
 
   exits = List.filled_by(links.size, i => i).filter(i => links[i].from == junction)
@@ -51,25 +58,22 @@ pub fn Usher.direct(edit self, links: [Link], junction: Int) -> Int {
     return exits.last() else panic("every junction but home has a way out")
   }
 
-  if open.last_where(i => not @owed.has(i)) is some(newest) {
-    @owed[newest] = 0.0
+  if open.last_where(i => not @owed.has(way_into(stretches[i]))) is some(newest) {
+    @owed[way_into(stretches[newest])] = 0.0
     return newest
   }
 
   // Exits that have gone may have left the others all ahead, or all behind.
-  drift = open.sum(i => @owed[i]) / F64(open.size)
+  drift = open.sum(i => @owed[way_into(stretches[i])]) / F64(open.size)
   total = F64(open.sum(i => links[i].flow))
-  for i in open { @owed[i] += F64(links[i].flow) / total - drift }
-  exit = open.max_by(i => @owed[i]) else panic("some exit is open")
-  @owed[exit] -= 1.0
+  for i in open {
+    @owed[way_into(stretches[i])] += F64(links[i].flow) / total - drift
+  }
+
+  exit = open.max_by(i => @owed[way_into(stretches[i])]) else panic("some exit is open")
+  @owed[way_into(stretches[exit])] -= 1.0
   exit
 }
 
-// A change renumbers the links. Each exit that's still there keeps its place in the queue.
-pub fn Usher.carry_over(edit self, before: [Stretch], after: [Stretch]) {
-  kept = Map.of(@owed.keys(), i => (before[i].way_in(), @owed[i]))
-  @owed.clear()
-  for i, stretch in after {
-    if kept.get(stretch.way_in()) is some(cells) { @owed[i] = cells }
-  }
-}
+// Forgets the channels that have gone, since later ones will take their numbers.
+pub fn Usher.keep_channels(edit self, count: Size) { @owed.retain((way, _) => way.channel < count) }

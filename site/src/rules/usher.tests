@@ -1,8 +1,10 @@
+const stretches = List.filled_by(4, channel => Stretch { channel, start: 0, end: 9 })
+
 test "after a first cell each, exits are dealt cells by their flows, and a dry one gets none" {
   links = [700, 0, 290, 10].map(flow => Link { from: 1, to: 0, pull: 1, flow })
   var usher = Usher(), dealt = [0; 4]
-  for newest in [3, 2, 0] { expect usher.direct(links, 1) == newest }
-  for _ in 0..100 { dealt[usher.direct(links, 1)] += 1 }
+  for newest in [3, 2, 0] { expect usher.direct(links, stretches, 1) == newest }
+  for _ in 0..100 { dealt[usher.direct(links, stretches, 1)] += 1 }
   expect dealt == [70, 0, 29, 1]
 }
 
@@ -10,6 +12,7 @@ test "a cell at a dry junction still gets out" {
   var usher = Usher()
   expect usher.direct(
     [Link { from: 2, to: 0, pull: 1, flow: 9 }, Link { from: 1, to: 0, pull: 1 }],
+    stretches[..2],
     1,
   ) == 1
 }
