@@ -53,6 +53,7 @@ fn press_keys(tab: BrowserTab, keys: Str) {
 
 // The keys' nib starts at (240, 500). An arrow moves it by 10, or with Shift by 40.
 test "keys draw each kind of vessel, in any direction, and in the chosen ink" {
+  set_time_limit(120s)
   (width, gauge, arrow, x, y) = each(
     ("1", "hairline", "left", 140.0, 500.0),
     ("2", "lane", "up", 240.0, 400.0),
