@@ -9,18 +9,6 @@ It's a web page written in Stet, whose pages are experimental. It has been tried
     stet test           # the page tests need Chromium
     stet prove
 
-## Questions for the owner
-
-- **May a vessel be hidden?** A stroke can run under the ring or the banner. A fat one there can take
-  99% of the traffic while hardly showing, and an end near the ring's edge may join it unseen. The
-  alternative is to cut strokes at those edges.
-- **Should Undo and Redo outlast a reload?** Only the present strokes are saved, so whatever is
-  cleared or undone at that moment is gone. The alternative is to save the steps too.
-- **Should the poster outlast a crash?** A browser that's killed can lose the last minute of strokes.
-  Stet's `:unsent` storage would keep them, but saved posters would have to be moved there.
-- **Should an unfinished stroke be kept?** One that overfills the poster is refused whole, and a
-  pointer's is dropped if the touch is interrupted or the window loses the focus.
-
 ## How to use it
 
 - **Draw** anywhere outside the ring. Slow strokes are wide and busy, and quick ones are hairlines.
@@ -68,6 +56,16 @@ The proofs cover calls that return. That nothing panics is only tested.
   Undo, Redo or Clear.
 - A crowded poster's color is repainted less often, and on a full one it can be 18 frames behind.
   Drawing, Undo and Redo still show at once.
+- A vessel may run under the ring or the banner, and be joined there.
+- Undo's and Redo's steps don't outlast a reload.
+- A stroke that would overfill the poster is refused whole.
+- An act's button is disabled only while all of its vessels are on the poster. Otherwise it adds just
+  the missing ones, in the act's order, as one step. If those don't all fit, it adds none.
+- One press of P switches once, however long it's held. The keys for Undo and Redo repeat.
+- If a touch is interrupted or the window loses the focus, the stroke ends as if the hand had lifted
+  there. A press that was still within a click's ten pixels does nothing. Escape drops a stroke.
+- The strokes and the banner's words outlast a crash. Those that an earlier version saved open as
+  they are, even on a full device, and never come back over a later change.
 
 The proofs stop at `Circus`, in rules/circus.stet, whose three methods are the page's only way to
 change the poster or the troupe. rules/undoing.stet has the proofs about runs of steps. Of the page
