@@ -17,6 +17,19 @@ test "an act can't be brought on twice" {
   expect vessel_count(tab) == 1 and tab.is_disabled("Fat shortcut") and tab.is_enabled("Lion")
 }
 
+test "a partly undone act is made whole by its button, in one step" {
+  tab = open_circus()
+  tab.click("Seal")
+  tab.reload()
+  for _ in 0..3 { tab.click("Undo") }
+  tab.reload()
+  expect vessel_count(tab) == 11 and tab.is_enabled("Seal")
+  tab.click("Seal")
+  expect vessel_count(tab) == 14 and tab.is_disabled("Seal")
+  tab.click("Undo")
+  expect vessel_count(tab) == 11 and tab.is_enabled("Seal")
+}
+
 test "the banner goes when it has no words, and typing a P there doesn't pause the show" {
   tab = open_circus()
   tab.type("Words on the banner", "p")
