@@ -23,7 +23,11 @@ pub fn Act.strokes(self) -> [Stroke] {
   }
 }
 
-pub fn Act.is_among(self, drawn: [Stroke]) -> Bool { drawn.has(@strokes()[0]) }
+pub fn Act.is_among(self, drawn: [Stroke]) -> Bool {
+  claim result == every stroke in @strokes() { drawn.has(stroke) }
+
+  drawn.has(@strokes()[0])
+}
 
 fn trace(origin: Point, pigment: Pigment, width: F64, line: [Point]) -> Stroke {
   var brush = Brush(pigment, origin + line[0], 0.0)
