@@ -61,7 +61,7 @@ pub fn lift(event: PointerEvent) {
   if ended.is_click and (ended.cell is not none or show.star is not none) {
     show.follow(ended.cell)
   } else if ended.brush.stroke() is some(stroke) {
-    show.draw([stroke])
+    show.draw(stroke)
   } else {
     show.say(ringmaster.too_short)
   }

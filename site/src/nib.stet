@@ -66,7 +66,7 @@ fn move(event: KeyEvent, direction: Point) {
 
 fn lift() {
   ended = @brush.take() else return
-  if ended.stroke() is some(stroke) { show.draw([stroke]) } else { show.say(ringmaster.too_short) }
+  if ended.stroke() is some(stroke) { show.draw(stroke) } else { show.say(ringmaster.too_short) }
 }
 
 pub view Nib() {

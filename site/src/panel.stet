@@ -27,7 +27,7 @@ pub view Inks() {
 pub view Acts() {
   <div class="buttons" role="group" aria-label="Ready-made acts">
     for act in Act.all {
-      <button disabled={show.acts_on_stage.has(act)} on.click={show.draw(act.strokes())}>
+      <button disabled={show.acts_on_stage.has(act)} on.click={show.bring_on(act)}>
         {act.label}
       </button>
     }

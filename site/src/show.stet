@@ -59,8 +59,19 @@ pub fn toggle_spotlight() {
   @star = if @star is none { starting else 0 } else { none }
 }
 
-pub fn draw(take strokes: List<Stroke>) {
+pub fn draw(stroke: Stroke) {
   _ = catch_up()
+  add([stroke])
+}
+
+pub fn bring_on(act: Act) {
+  // Another tab may have brought on some of the act, or all of it.
+  _ = catch_up()
+  missing = act.missing_from(@circus.poster.strokes)
+  if missing.is_empty() { say(ringmaster.caught_up) } else { add(missing) }
+}
+
+fn add(take strokes: List<Stroke>) {
   if fit_on_a_poster(@circus.poster.strokes + strokes) {
     apply(:draw(strokes))
   } else {

@@ -186,6 +186,59 @@ test "no change takes away work that its tab hasn't shown, and a new stroke goes
   expect tab.stored(:local, "poster") == json.encode(Saved { strokes })
 }
 
+test "a tab that slept through some or all of another's Seal adds no second copy of it" {
+  theirs = Act.seal.strokes()[..each(11, 14)]
+  tab = open_circus()
+  tab.store(:local, "poster", json.encode(Saved { strokes: theirs }), is_heard: false)
+  tab.click("Seal")
+  expect tab.stored(:local, "poster") == json.encode(Saved { strokes: Act.seal.strokes() })
+  expect (announcement(tab) == ringmaster.caught_up) == (theirs.size == 14)
+
+  // With nothing to add, the button leaves no empty step for Undo.
+  tab.click("Undo")
+  expect vessel_count(tab) == if theirs.size == 14 { 13 } else { 11 }
+}
+
+// The colors across the seal's neck.
+fn neck_colors(tab: BrowserTab) -> List<TestColor> {
+  List.filled_by(12, i => color_on(tab, "drawing", 886.0 + F64(i) * 10.0, 438))
+}
+
+test "a mended Seal is the same as a new one, and Undo brings back the color that its part had" {
+  set_time_limit(120s)
+  tab = open_circus()
+  tab.store(:local, "poster", json.encode(Saved { strokes: Act.seal.strokes()[..11] }))
+  wait(400ms)
+  before = neck_colors(tab)
+  tab.click("Seal")
+  expect tab.stored(:local, "poster") == json.encode(Saved { strokes: Act.seal.strokes() })
+  wait(5s)
+  expect neck_colors(tab) != before
+  for button in ["Pause", "Undo"] { tab.click(button) }
+  expect vessel_count(tab) == 11 and neck_colors(tab) == before
+}
+
+test "only an act's missing strokes have to fit, and they go on top, all or none" {
+  set_time_limit(120s)
+  dashes = List.filled_by(each(186, 187), i => {
+    (x, y) = (F64(60 + i % 7 * 50), F64(180 + i / 7 * 22))
+    line(x, y, x + 20.0, y, width: 3.0)
+  })
+
+  drawn = Act.seal.strokes()[..11] + dashes
+  tab = open_circus()
+  tab.store(:local, "poster", json.encode(Saved { strokes: drawn }))
+  tab.click("Seal")
+  if dashes.size == 186 {
+    strokes = drawn + Act.seal.strokes()[11..]
+    expect vessel_count(tab) == 200 and tab.is_disabled("Seal")
+    expect tab.stored(:local, "poster") == json.encode(Saved { strokes })
+  } else {
+    expect vessel_count(tab) == 198 and tab.is_enabled("Seal")
+    expect announcement(tab) == ringmaster.full_house
+  }
+}
+
 test "strokes that a full device couldn't save stay up, and are saved once there's room" {
   tab = open_circus()
   tab.click("Fat shortcut")

@@ -26,7 +26,21 @@ pub fn Act.strokes(self) -> [Stroke] {
 pub fn Act.is_among(self, drawn: [Stroke]) -> Bool {
   claim result == every stroke in @strokes() { drawn.has(stroke) }
 
-  drawn.has(@strokes()[0])
+  @strokes().all(stroke => drawn.has(stroke))
+}
+
+// The strokes that would make this act whole, in its own order.
+pub fn Act.missing_from(self, drawn: [Stroke]) -> List<Stroke> {
+  claim every added in result { not drawn.has(added) }
+  claim every added in result {
+    any stroke in @strokes() { identical(added, stroke) }
+  }
+
+  claim every stroke in @strokes() {
+    drawn.has(stroke) or any added in result { identical(added, stroke) }
+  }
+
+  @strokes().filter(stroke => not drawn.has(stroke))
 }
 
 fn trace(origin: Point, pigment: Pigment, width: F64, line: [Point]) -> Stroke {
