@@ -34,6 +34,20 @@ test "the keys work again once you go from the banner's field back to drawing" {
   expect tab.value("Words on the banner") == "Tonight only"
 }
 
+test "holding P pauses the show once, and the next press plays it" {
+  tab = open_circus()
+  tab.key_down("p")
+  expect tab.is_visible("Play")
+  for _ in 0..3 {
+    tab.key_repeat("p")
+    expect tab.is_visible("Play")
+  }
+
+  tab.key_up("p")
+  tab.press("p")
+  expect tab.is_visible("Pause")
+}
+
 test "the page survives being prodded at random" {
   set_time_limit(120s)
   tab = open_circus()
