@@ -20,7 +20,7 @@ pub fn hear(key: KeyEvent) {
   match order {
     :undo => show.undo()
     :redo => show.redo()
-    :pause => show.toggle_pause()
+    :pause => if not key.repeat { show.toggle_pause() }
     :cancel => {
       hand.let_go()
       nib.let_go()
