@@ -1,8 +1,8 @@
 // What the page tests do to the poster, and read from it, all in the poster's own units.
 import test_tabs { BrowserTab, TestColor, css, open_tab, wait }
 
-pub fn open_circus() -> BrowserTab {
-  tab = open_tab("/")
+pub fn open_circus(browser: Str = "tab") -> BrowserTab {
+  tab = open_tab("/", browser: browser)
   tab.set_frame_rate(5)
   tab
 }

@@ -5,7 +5,6 @@ import ./rules/point { Point }
 import ./rules/stroke { Pigment }
 import ./show
 import ./rules/commute { cell_near }
-import ./rules/ringmaster
 
 // These are in the screen's pixels.
 const picking_reach = 24.0
@@ -60,23 +59,27 @@ pub fn lift(event: PointerEvent) {
   // On a small screen a click can slip far enough to make a stroke, so the click comes first.
   if ended.is_click and (ended.cell is not none or show.star is not none) {
     show.follow(ended.cell)
-  } else if ended.brush.stroke() is some(stroke) {
-    show.draw(stroke)
   } else {
-    show.say(ringmaster.too_short)
+    show.draw(ended.brush)
   }
 }
 
 pub fn interrupt(event: PointerEvent) {
-  if @gesture?.pointer == event.id { let_go() }
+  if @gesture?.pointer == event.id { cut_short() }
+}
+
+// The line ends where it had got to, since an interruption needn't say where the pointer is.
+fn cut_short() {
+  ended = @gesture.take() else return
+  if not ended.is_click { show.draw(ended.brush) }
 }
 
 pub fn let_go() { @gesture = none }
 
 // A button that's released in another window is never reported.
-task let_go_on_blur {
+task cut_short_on_blur {
   loop {
     await Window.wait_for(["blur"])
-    let_go()
+    cut_short()
   }
 }

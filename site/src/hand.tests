@@ -1,6 +1,7 @@
-import test_tabs { css, wait }
+import test_tabs { BrowserTab, css, wait }
 import ./gestures {
-  color_on, crimson, draw_line, open_circus, point_to, scale_of, uninked, vessel_count,
+  announcement, color_on, crimson, draw_line, open_circus, point_to, scale_of, uninked,
+  vessel_count,
 }
 
 with test_tabs
@@ -37,14 +38,9 @@ test "a stroke shows while it's drawn, and may be let go outside the poster" {
   expect vessel_count(tab) == 1
 }
 
-test "an interrupted touch draws nothing, and a second finger doesn't steal the brush" {
+test "a second finger doesn't steal the brush" {
   tab = open_circus()
   poster = css(".poster")
-  tab.finger_down(poster, 80, 200)
-  tab.finger_move(poster, 200, 200)
-  tab.cancel_touch()
-  expect vessel_count(tab) == 0
-
   tab.finger_down(poster, 80, 200)
   tab.finger_down(poster, 80, 400, finger: 2)
   tab.finger_move(poster, 200, 400, finger: 2)
@@ -112,4 +108,114 @@ test "a tiny detail can be drawn on a phone, where a click would have nothing to
   tab.resize(390, 800)
   draw_line(tab, 100, 700, 25, 200ms)
   expect vessel_count(tab) == 1
+}
+
+type Interruption = cancel | blur | cancel_then_blur | blur_then_cancel
+
+fn lose_focus(tab: BrowserTab) {
+  tab.hide()
+  tab.show()
+}
+
+// A finger that's still down afterward moves on, and lifts.
+fn interrupt_finger(tab: BrowserTab, how: Interruption) {
+  if how is :blur | :blur_then_cancel {
+    lose_focus(tab)
+    tab.finger_move(css(".poster"), 40, 40)
+  }
+
+  if how == :blur { tab.finger_up() } else { tab.cancel_touch() }
+  if how == :cancel_then_blur { lose_focus(tab) }
+}
+
+// Slides 200 pixels in two seconds, speeding up on the way, and stays down.
+fn slide_finger(tab: BrowserTab) {
+  tab.finger_down(css(".poster"), 80, 200)
+  for (time, x) in [(1600ms, 140.0), (400ms, 280.0)] {
+    wait(time)
+    tab.finger_move(css(".poster"), x, 200)
+  }
+}
+
+test "an interrupted stroke is the same vessel as one that's lifted there, and is saved" {
+  set_time_limit(120s)
+  how = each(Interruption.all)
+  lifted = open_circus(browser: "other")
+  slide_finger(lifted)
+  lifted.finger_up()
+
+  tab = open_circus()
+  slide_finger(tab)
+  interrupt_finger(tab, how)
+  expect vessel_count(tab) == 1 and announcement(tab) == announcement(lifted)
+  expect tab.stored(:local, "poster") == lifted.stored(:local, "poster")
+  tab.reload()
+  expect vessel_count(tab) == 1
+}
+
+test "an interrupted stroke is one step, even with a palm down, and Undo restores the color" {
+  set_time_limit(120s)
+  tab = open_circus()
+  draw_line(tab, 100, 700, 300, 1s)
+  wait(8s)
+  expect color_on(tab, "drawing", 250, 700) == crimson
+
+  // A finger's eight moves come all at once, so a slow stroke takes many small slides.
+  tab.finger_down(css(".poster"), 80, 200)
+  for x in 85..=160 by 5 {
+    wait(100ms)
+    tab.finger_move(css(".poster"), F64(x), 200)
+  }
+
+  tab.finger_down(css(".poster"), 80, 400, finger: 2)
+  tab.finger_move(css(".poster"), 200, 400, finger: 2)
+  tab.cancel_touch()
+  wait(5s)
+  expect vessel_count(tab) == 2 and color_on(tab, "drawing", 250, 700) != crimson
+  for button in ["Pause", "Undo"] { tab.click(button) }
+  expect vessel_count(tab) == 1 and color_on(tab, "drawing", 250, 700) == crimson
+}
+
+test "losing the focus ends the mouse's stroke for good, unless Escape has dropped it" {
+  escapes = each(false, true)
+  tab = open_circus()
+  tab.point_at(css(".poster"), 80, 200)
+  tab.pointer_down()
+  wait(1s)
+  tab.point_at(css(".poster"), 280, 200)
+  if escapes { tab.press("escape") }
+  lose_focus(tab)
+  vessels = if escapes { 0 } else { 1 }
+  expect vessel_count(tab) == vessels
+
+  saved = tab.stored(:local, "poster")
+  tab.point_at(css(".poster"), 280, 400)
+  tab.pointer_up()
+  expect vessel_count(tab) == vessels and tab.stored(:local, "poster") == saved
+}
+
+// On a phone, the first of these would pick a cell if it lifted, and the second would draw a speck.
+test "an interrupted press that has stayed within ten pixels does nothing at all" {
+  set_time_limit(120s)
+  (x, y, slip) = each((187.0, 72.0, 5.0), (40.0, 150.0, 9.0))
+  (how, is_spotlit) = (each(Interruption.cancel, Interruption.blur), each(false, true))
+  tab = open_circus()
+  tab.resize(390, 800)
+  tab.click("Fat shortcut")
+  draw_line(tab, 100, 700, 200, 200ms)
+  tab.click("Undo")
+  wait(9s)
+  if is_spotlit { tab.click("Follow a cell") }
+  tab.click("Pause")
+  before = tab.screen()
+
+  tab.finger_down(css(".poster"), x, y)
+  tab.finger_move(css(".poster"), x + slip, y)
+  interrupt_finger(tab, how)
+  expect vessel_count(tab) == 1 and tab.is_enabled("Redo") and tab.screen() == before
+
+  tab.finger_down(css(".poster"), x, y)
+  tab.finger_move(css(".poster"), x + slip, y)
+  tab.finger_up()
+  expect tab.screen() != before
 }

@@ -4,7 +4,6 @@ import ./rules/brush { Brush }
 import ./rules/commute { cell_near }
 import ./rules/paper
 import ./rules/point { Point }
-import ./rules/ringmaster
 import ./rules/stroke { thinnest, widest }
 import ./show
 
@@ -66,7 +65,7 @@ fn move(event: KeyEvent, direction: Point) {
 
 fn lift() {
   ended = @brush.take() else return
-  if ended.stroke() is some(stroke) { show.draw(stroke) } else { show.say(ringmaster.too_short) }
+  show.draw(ended)
 }
 
 pub view Nib() {

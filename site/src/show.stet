@@ -3,6 +3,7 @@ import json { Json }
 import storage
 import ./paint/vessels { Vessel, vessels_of }
 import ./rules/acts { Act }
+import ./rules/brush { Brush }
 import ./rules/circus { Circus }
 import ./rules/poster { Change }
 import ./rules/ringmaster
@@ -59,7 +60,8 @@ pub fn toggle_spotlight() {
   @star = if @star is none { starting else 0 } else { none }
 }
 
-pub fn draw(stroke: Stroke) {
+pub fn draw(brush: Brush) {
+  stroke = brush.stroke() else return say(ringmaster.too_short)
   _ = catch_up()
   add([stroke])
 }

@@ -1,4 +1,4 @@
-import test_tabs { BrowserTab, TestColor, becomes_true, wait }
+import test_tabs { BrowserTab, TestColor, becomes_true, css, wait }
 import ./rules/samples { line }
 import ./gestures {
   color_on, crimson, draw_line, open_circus, point_to, announcement, uninked, vessel_count,
@@ -288,6 +288,16 @@ test "a full poster refuses a stroke, until something is undone" {
   tab.click("Fat shortcut")
   wait(1s)
   expect vessel_count(tab) == 200 and tab.is_disabled("Fat shortcut")
+}
+
+test "a full poster refuses an interrupted stroke too" {
+  set_time_limit(120s)
+  tab = open_circus()
+  tab.store(:local, "poster", json.encode(full_poster()))
+  tab.finger_down(css(".poster"), 80, 200)
+  tab.finger_move(css(".poster"), 280, 200)
+  tab.cancel_touch()
+  expect vessel_count(tab) == 200 and announcement(tab) == ringmaster.full_house
 }
 
 // A lane along y = 300, with 190 hairlines across the ring from it. That many dabs make the drawing
