@@ -148,7 +148,7 @@ test "an interrupted stroke is the same vessel as one that's lifted there, and i
   slide_finger(tab)
   interrupt_finger(tab, how)
   expect vessel_count(tab) == 1 and announcement(tab) == announcement(lifted)
-  expect tab.stored(:local, "poster") == lifted.stored(:local, "poster")
+  expect tab.stored(:unsent, "poster") == lifted.stored(:unsent, "poster")
   tab.reload()
   expect vessel_count(tab) == 1
 }
@@ -188,10 +188,10 @@ test "losing the focus ends the mouse's stroke for good, unless Escape has dropp
   vessels = if escapes { 0 } else { 1 }
   expect vessel_count(tab) == vessels
 
-  saved = tab.stored(:local, "poster")
+  saved = tab.stored(:unsent, "poster")
   tab.point_at(css(".poster"), 280, 400)
   tab.pointer_up()
-  expect vessel_count(tab) == vessels and tab.stored(:local, "poster") == saved
+  expect vessel_count(tab) == vessels and tab.stored(:unsent, "poster") == saved
 }
 
 // On a phone, the first of these would pick a cell if it lifted, and the second would draw a speck.

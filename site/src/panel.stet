@@ -69,7 +69,7 @@ pub view Tools() {
 }
 
 fn save_poster() {
-  if await print_png(copy show.circus, copy show.billing.value) is some(file) {
+  if await print_png(copy show.circus, copy show.billing) is some(file) {
     Files.download(file)
     show.say(ringmaster.printed)
   } else {
@@ -83,7 +83,7 @@ pub view Printer() {
       aria-label="Words on the banner"
       placeholder="Words on the banner"
       maxlength="60"
-      value={show.billing.value}
+      value={show.billing}
       on.input={show.set_billing(value)}
     />
     <button class="primary" on.click={await save_poster()}>

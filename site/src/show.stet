@@ -14,18 +14,28 @@ const longest_gap = 250.0
 const longest_step = 20
 const reeling_time = 900.0
 
+const house_billing = "200 red cells ★ one heart ★ no intermission"
+
 // Vessels that have already left the circulation, and are still being wound in.
 pub data Reel { vessels: List<Vessel>, progress: F64 = 0.0 }
 
 data Saved { strokes: List<Stroke> = [] } where fit_on_a_poster(strokes)
 Saved is Json
 
-// If another tab changes the poster, this one starts again from that, so Undo can't erase its work
-// unseen.
-live saved = storage.slot("poster", Saved {}, on.outside_change: reopen())
+// The area :unsent outlasts a crash. If another tab changes the poster, this one starts again from
+// that, so Undo can't erase its work unseen.
+live saved = storage.slot("poster", Saved {}, area: :unsent, on.outside_change: reopen())
+live saved_billing = storage.slot<Text>("billing", house_billing, area: :unsent)
+
+// What earlier versions saved stands in until there's a later save, even a damaged one. It isn't
+// copied as the page opens, since a save that a crash took may still be on its way back.
+live older = storage.slot("poster", Saved {}, on.outside_change: if @shows_older { reopen() })
+live older_billing = storage.slot<Text>("billing", house_billing)
+live shows_older = @saved.found is none and not @saved.is_unreadable
+live shows_older_billing = @saved_billing.found is none and not @saved_billing.is_unreadable
 
 // The words on the poster's banner.
-pub live billing = storage.slot<Text>("billing", "200 red cells ★ one heart ★ no intermission")
+pub live billing = if @shows_older_billing { @older_billing.value } else { @saved_billing.value }
 
 pub var circus = Circus([])
 pub var reel: Reel? = none
@@ -48,7 +58,7 @@ pub live acts_on_stage = Act.all.filter(act => act.is_among(@circus.poster.strok
 
 pub fn say(words: Str) { @remark = words }
 
-pub fn set_billing(words: Str) { @billing.set(words) }
+pub fn set_billing(words: Str) { @saved_billing.set(words) }
 
 pub fn toggle_pause() { @is_paused = not @is_paused }
 
@@ -97,6 +107,7 @@ pub fn clear() {
 fn catch_up() -> Bool {
   shown = @circus.edition
   @saved.read_again()
+  @older.read_again()
   @circus.edition != shown
 }
 
@@ -125,7 +136,7 @@ fn apply(change: Change) {
 }
 
 fn reopen() {
-  @circus.reopen(@saved.value.strokes)
+  @circus.reopen(if @shows_older { @older.value.strokes } else { @saved.value.strokes })
   @reel = none
 }
 

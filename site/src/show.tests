@@ -1,4 +1,4 @@
-import test_tabs { BrowserTab, TestColor, becomes_true, css, wait }
+import test_tabs { BrowserTab, TestColor, becomes_true, css, open_blank_tab, wait }
 import ./rules/samples { line }
 import ./gestures {
   color_on, crimson, draw_line, open_circus, point_to, announcement, uninked, vessel_count,
@@ -164,7 +164,7 @@ test "two tabs share one poster, even while its cells are out" {
 
 test "a tab that slept through another's Seal doesn't erase it by drawing" {
   tab = open_circus()
-  tab.store(:local, "poster", json.encode(Saved { strokes: Act.seal.strokes() }), is_heard: false)
+  tab.store(:unsent, "poster", json.encode(Saved { strokes: Act.seal.strokes() }), is_heard: false)
   tab.click("Fat shortcut")
   tab.reload()
   expect vessel_count(tab) == 15
@@ -177,21 +177,21 @@ test "no change takes away work that its tab hasn't shown, and a new stroke goes
   tab = open_circus()
   for y in [300.0, 400.0] { draw_line(tab, 100, y, 100, 200ms) }
   tab.click("Undo")
-  tab.store(:local, "poster", json.encode(Saved { strokes: theirs }), is_heard: false)
+  tab.store(:unsent, "poster", json.encode(Saved { strokes: theirs }), is_heard: false)
 
   if button == "Clear" { clear_poster(tab) } else { tab.click(button) }
   var strokes: List<Stroke> = theirs
   if button == "Fat shortcut" { strokes += Act.shortcut.strokes() }
   expect vessel_count(tab) == strokes.size
-  expect tab.stored(:local, "poster") == json.encode(Saved { strokes })
+  expect tab.stored(:unsent, "poster") == json.encode(Saved { strokes })
 }
 
 test "a tab that slept through some or all of another's Seal adds no second copy of it" {
   theirs = Act.seal.strokes()[..each(11, 14)]
   tab = open_circus()
-  tab.store(:local, "poster", json.encode(Saved { strokes: theirs }), is_heard: false)
+  tab.store(:unsent, "poster", json.encode(Saved { strokes: theirs }), is_heard: false)
   tab.click("Seal")
-  expect tab.stored(:local, "poster") == json.encode(Saved { strokes: Act.seal.strokes() })
+  expect tab.stored(:unsent, "poster") == json.encode(Saved { strokes: Act.seal.strokes() })
   expect (announcement(tab) == ringmaster.caught_up) == (theirs.size == 14)
 
   // With nothing to add, the button leaves no empty step for Undo.
@@ -207,11 +207,11 @@ fn neck_colors(tab: BrowserTab) -> List<TestColor> {
 test "a mended Seal is the same as a new one, and Undo brings back the color that its part had" {
   set_time_limit(120s)
   tab = open_circus()
-  tab.store(:local, "poster", json.encode(Saved { strokes: Act.seal.strokes()[..11] }))
+  tab.store(:unsent, "poster", json.encode(Saved { strokes: Act.seal.strokes()[..11] }))
   wait(400ms)
   before = neck_colors(tab)
   tab.click("Seal")
-  expect tab.stored(:local, "poster") == json.encode(Saved { strokes: Act.seal.strokes() })
+  expect tab.stored(:unsent, "poster") == json.encode(Saved { strokes: Act.seal.strokes() })
   wait(5s)
   expect neck_colors(tab) != before
   for button in ["Pause", "Undo"] { tab.click(button) }
@@ -227,12 +227,12 @@ test "only an act's missing strokes have to fit, and they go on top, all or none
 
   drawn = Act.seal.strokes()[..11] + dashes
   tab = open_circus()
-  tab.store(:local, "poster", json.encode(Saved { strokes: drawn }))
+  tab.store(:unsent, "poster", json.encode(Saved { strokes: drawn }))
   tab.click("Seal")
   if dashes.size == 186 {
     strokes = drawn + Act.seal.strokes()[11..]
     expect vessel_count(tab) == 200 and tab.is_disabled("Seal")
-    expect tab.stored(:local, "poster") == json.encode(Saved { strokes })
+    expect tab.stored(:unsent, "poster") == json.encode(Saved { strokes })
   } else {
     expect vessel_count(tab) == 198 and tab.is_enabled("Seal")
     expect announcement(tab) == ringmaster.full_house
@@ -254,7 +254,7 @@ test "strokes that a full device couldn't save stay up, and are saved once there
 test "a tab keeps its poster when the save is damaged behind its back, and saves it again" {
   tab = open_circus()
   tab.click("Seal")
-  tab.store(:local, "poster", "junk", is_heard: each(true, false))
+  tab.store(:unsent, "poster", "junk", is_heard: each(true, false))
   tab.click("Fat shortcut")
   tab.reload()
   expect vessel_count(tab) == 15
@@ -262,10 +262,104 @@ test "a tab keeps its poster when the save is damaged behind its back, and saves
 
 test "a damaged save opens as a blank poster" {
   tab = open_circus()
-  tab.store(:local, "poster", `{"strokes":[{"pigment":"teal","dabs":[]}]}`)
+  tab.store(:unsent, "poster", `{"strokes":[{"pigment":"teal","dabs":[]}]}`)
   tab.reload()
   draw_line(tab, 100, 300, 300, 200ms)
   expect vessel_count(tab) == 1
+}
+
+const banner = "Words on the banner"
+
+// Opens the page on a Lion and a banner that an earlier version saved.
+fn open_older_lion(words: Str = "Leo tonight", is_full: Bool = false) -> BrowserTab {
+  tab = open_blank_tab()
+  tab.store(:local, "poster", json.encode(Saved { strokes: Act.lion.strokes() }))
+  tab.store(:local, "billing", "\"{words}\"")
+  tab.set_storage_full(is_full)
+  tab.visit("/")
+  tab.set_frame_rate(5)
+  tab
+}
+
+test "an older poster and banner open as they are, reload after reload, even on a full device" {
+  set_time_limit(120s)
+  words = each("Leo tonight", "")
+  tab = open_older_lion(words: words, is_full: each(false, true))
+  for visit in 0..3 {
+    if visit > 0 { tab.reload() }
+    expect vessel_count(tab) == 36 and tab.is_disabled("Lion") and tab.value(banner) == words
+    expect (color_on(tab, "trim", 300, 845).a == 0) == words.is_empty()
+    expect not tab.is_visible("Your changes couldn't be saved on this device.")
+  }
+}
+
+test "an older poster outlasts a change to its banner, even to no words or the usual ones" {
+  words = each("", house_billing)
+  tab = open_older_lion()
+  tab.type(banner, words)
+  tab.reload()
+  expect vessel_count(tab) == 36 and tab.value(banner) == words
+}
+
+test "an older poster is saved whole with its next stroke, and keeps its banner" {
+  tab = open_older_lion()
+  tab.click("Fat shortcut")
+  tab.reload()
+  expect vessel_count(tab) == 37 and tab.value(banner) == "Leo tonight"
+  strokes = Act.lion.strokes() + Act.shortcut.strokes()
+  expect tab.stored(:unsent, "poster") == json.encode(Saved { strokes })
+}
+
+test "an older poster that's cleared stays cleared, in every tab" {
+  set_time_limit(120s)
+  (first, second) = (open_older_lion(), open_circus())
+  clear_poster(first)
+  first.reload()
+  expect [first, second, open_circus()].all(tab => vessel_count(tab) == 0)
+}
+
+test "an older poster isn't brought back by a tab that slept through its Clear" {
+  tab = open_older_lion()
+  tab.store(:unsent, "poster", json.encode(Saved {}), is_heard: false)
+  tab.click("Fat shortcut")
+  expect vessel_count(tab) == 1
+}
+
+test "an older poster and banner don't come back when the later saves are damaged" {
+  tab = open_older_lion()
+  for key in ["poster", "billing"] { tab.store(:unsent, key, "junk") }
+  tab.reload()
+  expect vessel_count(tab) == 0 and tab.value(banner) == house_billing
+}
+
+test "an older poster isn't lost to changes that a full device couldn't save" {
+  tab = open_older_lion(is_full: true)
+  for button in ["Fat shortcut", "Seal"] { tab.click(button) }
+  expect vessel_count(tab) == 51
+  expect tab.is_visible("Your changes couldn't be saved on this device.")
+  tab.reload()
+  expect vessel_count(tab) == 36
+}
+
+test "an older poster follows a tab that still runs the earlier version, until a later save" {
+  is_heard = each(true, false)
+  tab = open_older_lion()
+  seal = Saved { strokes: Act.seal.strokes() }
+  tab.store(:local, "poster", json.encode(seal), is_heard: is_heard)
+  expect vessel_count(tab) == if is_heard { 14 } else { 36 }
+  tab.click("Fat shortcut")
+  expect vessel_count(tab) == 15
+
+  tab.click("Undo")
+  tab.store(:local, "poster", json.encode(Saved {}), is_heard: is_heard)
+  tab.click("Redo")
+  expect vessel_count(tab) == 15
+}
+
+test "tabs share the banner's words, which are kept where they outlast a crash" {
+  (first, second) = (open_older_lion(), open_circus())
+  first.type(banner, "Pip")
+  expect second.value(banner) == "Pip" and first.stored(:unsent, "billing") == `"Pip"`
 }
 
 // The largest poster there can be, with 200 strokes of 60 dabs.
@@ -281,7 +375,7 @@ fn full_poster() -> Saved {
 test "a full poster refuses a stroke, until something is undone" {
   set_time_limit(120s)
   tab = open_circus()
-  tab.store(:local, "poster", json.encode(full_poster()))
+  tab.store(:unsent, "poster", json.encode(full_poster()))
   tab.click("Fat shortcut")
   expect vessel_count(tab) == 200 and announcement(tab) == ringmaster.full_house
   tab.click("Undo")
@@ -293,7 +387,7 @@ test "a full poster refuses a stroke, until something is undone" {
 test "a full poster refuses an interrupted stroke too" {
   set_time_limit(120s)
   tab = open_circus()
-  tab.store(:local, "poster", json.encode(full_poster()))
+  tab.store(:unsent, "poster", json.encode(full_poster()))
   tab.finger_down(css(".poster"), 80, 200)
   tab.finger_move(css(".poster"), 280, 200)
   tab.cancel_touch()
@@ -306,7 +400,7 @@ fn open_crowded() -> BrowserTab {
   crowd = List.filled_by(190, i => line(F64(776 + i * 2), 200, F64(776 + i * 2), 560, width: 2.2))
   tab = open_circus()
   strokes = [line(100, 300, 400, 300, width: 8.0)] + crowd
-  tab.store(:local, "poster", json.encode(Saved { strokes }))
+  tab.store(:unsent, "poster", json.encode(Saved { strokes }))
   wait(400ms)
   tab
 }

@@ -21,7 +21,7 @@ fn paint(pen: Pen, layer: Layer) {
   match layer {
     :paper => backdrop.paint_paper(pen)
     :drawing => paint_drawing(pen, show.circus.poster)
-    :trim => backdrop.paint_trim(pen, show.billing.value)
+    :trim => backdrop.paint_trim(pen, show.billing)
     :troupe => paint_live(pen)
   }
 }
@@ -30,7 +30,7 @@ fn paint(pen: Pen, layer: Layer) {
 fn version_of(layer: Layer) -> Text {
   match layer {
     :paper => ""
-    :trim => show.billing.value
+    :trim => show.billing
     :drawing => "{show.circus.edition}"
     :troupe => "{show.frame_number}"
   }
