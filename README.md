@@ -5,8 +5,8 @@ carries all the color, and every stroke competes for them.
 
 It's a web page written in Stet, whose pages are experimental. It has been tried only in Chromium.
 
-    stet run --watch    # serves it at http://127.0.0.1:8080, and needs Node 22.15 or later
-    stet test           # the page tests need Chromium
+    stet run --watch     # serves it at http://127.0.0.1:8080, and needs Node 22.15 or later
+    stet test --scripts  # the page tests and the crash test need Chromium
     stet prove
 
 ## How to use it
@@ -32,6 +32,23 @@ poster has the color that it would have settled at, and Undo goes back a stroke 
 settled color of each. The earlier steps are forgotten then, so **a Clear can no longer be undone,**
 and there's nothing to redo. A poster holds 200 strokes, or about 60 times its own width of line.
 
+## What a crash can still lose
+
+Each change to the strokes or the banner is saved in Stet's `:unsent` storage, and reaches the disk a
+moment later. A crash can still lose:
+
+- The stroke in hand, and a change from that last moment. On a full poster, a change was lost to a
+  kill after 0.1 seconds, and kept after 0.3.
+- Changes that a full device couldn't save, for which the page shows a notice.
+- Undo's and Redo's steps, as a reload does.
+- A change that's made just as the page opens again. An earlier poster may show until the latest is
+  back, which took about 0.4 seconds when it was full.
+
+None of this is proved. test/crash.mjs kills a real Chromium two seconds after a Clear of an older
+poster, and again after an act and new words, and finds each change on the next start. The times
+above were measured by hand. Page tests cover older saves, damaged ones, a full device and several
+tabs. A power cut, a phone, and a crash with several tabs open or a full disk weren't tried.
+
 ## The rules it keeps
 
 The rules are in site/src/rules, the painters in site/src/paint, and the state and views in site/src.
@@ -44,6 +61,7 @@ The proofs cover calls that return. That nothing panics is only tested.
 | Every round trip goes right heart, lungs, left heart, drawing. | As time passes, a cell stays in its stage and chamber, or goes to the next. It leaves the cannon only on a flight, leaves a flight only for a vessel, and gets home only by a vein, though it may pass from a vein into another vessel first. Changing the poster changes no cell's stage, and swaps no road under a cell. | That each stroke makes one vessel, where it was drawn, and that the spotlight shows the chambers. |
 | The cells carry all the color. | As time passes, a tone deepens only where a cell has just passed. Drawing adds no color. Every tone is from 0 to 1,000, and there's one for each segment of each vessel, and none for a flight or a vein. | That a passing cell does deepen the tone, that it settles or fades to what its traffic keeps up, and that the cell is painted where it inks. |
 | Undo restores the earlier flow and color exactly. | Undoing a step leaves the strokes, flow and ink identical to what they were just before it. That holds after any drawing, clearing, Undo, Redo and waiting in between, as long as the step has stayed among the last 1,000. Redo likewise brings back what was there just before its Undo. A reopened poster is undone a stroke at a time, to the settled color. A cell gets a parachute just if no stretch is left under it, and no other cell is moved. | That only the removed roads lose their stretches, that parachutes land, that the buttons and keys make those changes, that the strokes are saved, and that the same ink paints the same pixels, even on a crowded poster. |
+| An act's button never gives a second copy of a vessel. | An act counts as whole just if each of its strokes is on the poster. The strokes picked to make it whole are its own, include every one that's missing, and include none that's there. | That they come once each and in the act's order, that the button adds those or none, and that it goes by what other tabs have saved. |
 
 - The seats count as the queue for the right heart, and the roll call counts flights, veins and
   parachutes as part of the drawing. A blank poster has no round trips, so the cells wait.
@@ -52,8 +70,8 @@ The proofs cover calls that return. That nothing panics is only tested.
   the color was still arriving, and the cells then carry on from there.
 - A road that has never had a cell gets the next one at its junction, unless it's dry. So after an act
   or a reload, the first cells go everywhere before the traffic settles.
-- A tab that has missed another's changes catches up first. It then adds a new stroke, but skips an
-  Undo, Redo or Clear.
+- A tab that has missed another's changes catches up first. It then adds a new stroke, or what an act
+  still lacks, but skips an Undo, Redo or Clear.
 - A crowded poster's color is repainted less often, and on a full one it can be 18 frames behind.
   Drawing, Undo and Redo still show at once.
 - A vessel may run under the ring or the banner, and be joined there.
@@ -64,8 +82,9 @@ The proofs cover calls that return. That nothing panics is only tested.
 - One press of P switches once, however long it's held. The keys for Undo and Redo repeat.
 - If a touch is interrupted or the window loses the focus, the stroke ends as if the hand had lifted
   there. A press that was still within a click's ten pixels does nothing. Escape drops a stroke.
-- The strokes and the banner's words outlast a crash. Those that an earlier version saved open as
-  they are, even on a full device, and never come back over a later change.
+- A poster or a banner that an earlier version saved opens as it is, even on a full device, until a
+  change to it has been saved. From then on the older save is ignored, even if the later one is
+  damaged, and so is whatever a tab that still runs that version saves.
 
 The proofs stop at `Circus`, in rules/circus.stet, whose three methods are the page's only way to
 change the poster or the troupe. rules/undoing.stet has the proofs about runs of steps. Of the page
