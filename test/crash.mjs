@@ -1,6 +1,6 @@
 #!/usr/bin/env node
 // Kills a real Chromium just after a change, and expects to find that change when it starts again.
-// A page test can't kill its browser. `stet test --scripts` runs this, and gives it SITE and PORT.
+// A page test can't kill its browser. `stet test --scripts` runs this, and gives it the SITE.
 import assert from "node:assert/strict";
 import { spawn } from "node:child_process";
 import { once } from "node:events";
@@ -11,7 +11,7 @@ import { extname, join } from "node:path";
 import { setTimeout as sleep } from "node:timers/promises";
 import { isDeepStrictEqual } from "node:util";
 
-const { SITE, PORT, CHROME_PATH = "chromium" } = process.env;
+const { SITE, CHROME_PATH = "chromium" } = process.env;
 const types = { ".html": "text/html", ".css": "text/css", ".js": "text/javascript" };
 
 // These are in milliseconds. Chromium waits at least five seconds to write its ordinary storage.
@@ -22,7 +22,8 @@ const server = createServer(async (request, response) => {
   const file = join(SITE, request.url === "/" ? "index.html" : request.url);
   const body = await readFile(file).catch(() => null);
   response.writeHead(body ? 200 : 404, { "content-type": types[extname(file)] ?? "" }).end(body);
-}).listen(PORT, "127.0.0.1");
+}).listen(0, "127.0.0.1");
+await once(server, "listening");
 
 const profile = await mkdtemp(join(tmpdir(), "circus-"));
 
@@ -66,7 +67,7 @@ async function openCircus(send) {
     assert.deepEqual(await run(expression), wanted);
   }
 
-  await tell("Page.navigate", { url: `http://127.0.0.1:${PORT}/` });
+  await tell("Page.navigate", { url: `http://127.0.0.1:${server.address().port}/` });
   const poster = `document.querySelector(".poster")`;
   const banner = `document.querySelector(".printer input")`;
   return {
