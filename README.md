@@ -32,6 +32,29 @@ poster has the color that it would have settled at, and Undo goes back a stroke 
 settled color of each. The earlier steps are forgotten then, so **a Clear can no longer be undone,**
 and there's nothing to redo. A poster holds 200 strokes, or about 60 times its own width of line.
 
+## Retouching
+
+- **Turn Retouch on,** and a click picks a vessel instead of a cell. It takes the nearest line among
+  the vessels with a wall within 24 pixels, or else none, and never draws. The nib's Enter picks the
+  nearest at any distance, and a drag still draws.
+- **Busiest** picks the largest share, which is the flow in a vessel's busiest stretch. All ties go
+  to the newest. **Previous** and **Next** go round in drawing order. With nothing picked, they start
+  from the last and the first. All three need Retouch on.
+- **The pick** is highlighted over everything, but not in the saved picture. It's no Undo step, and
+  stays with its vessel until that leaves the poster, Escape is pressed, Retouch goes off, or another
+  tab changes the poster.
+- **Widen** and **Squeeze** move a notch. Each width is the drawn one, multiplied or divided by 1.25
+  for each notch, and held between 2.2 and 28. They move no line or cell, and change no junction. The
+  cells weave to the new walls once they move on. New strokes join by the present widths.
+- **Re-ink** gives the vessel the dipped ink. It's bare until cells bring that.
+- **Remove** reels it in. Each end that was joined to it stays put as a separate loose end, with a
+  flight if it was laid as the upstream end, and otherwise a vein. Cells on a removed or relaid road
+  parachute. A vessel's own flight and vein go with it, even if a freed end gets one on the same line.
+- Where several vessels meet, the later ones are joined to the oldest. So removing the oldest parts
+  them all, and removing another leaves the rest joined.
+- Each retouch is one Undo step, and is saved and shared as a stroke is. An act's vessel counts as
+  present until it's removed.
+
 ## What a crash can still lose
 
 Each change to the strokes or the banner is saved in Stet's `:unsent` storage, and reaches the disk a
@@ -71,9 +94,9 @@ The proofs cover calls that return. That nothing panics is only tested.
 - A road that has never had a cell gets the next one at its junction, unless it's dry. So after an act
   or a reload, the first cells go everywhere before the traffic settles.
 - A tab that has missed another's changes catches up first. It then adds a new stroke, or what an act
-  still lacks, but skips an Undo, Redo or Clear.
+  still lacks, but skips an Undo, Redo, Clear or retouch.
 - A crowded poster's color is repainted less often, and on a full one it can be 18 frames behind.
-  Drawing, Undo and Redo still show at once.
+  Drawing, retouching, Undo and Redo still show at once.
 - A vessel may run under the ring or the banner, and be joined there.
 - Undo's and Redo's steps don't outlast a reload.
 - A stroke that would overfill the poster is refused whole.
