@@ -1,4 +1,5 @@
 // The circulation of a whole poster: which way the blood runs in each stretch, and how much of it.
+import ./layout { Layout }
 import ./plumbing { Channel, Plumbing }
 import ./pressure { Pipe, is_ranking, pressures, ranks }
 import ./stroke { Stroke }
@@ -28,6 +29,8 @@ pub type Circuit {
   pub readonly channels: List<Channel>,
   pub readonly stretches: List<Stretch>,
   pub readonly traffic: Traffic,
+  // How each stroke was laid.
+  pub readonly layouts: List<Layout>,
 }
   claim @stretches.size == @traffic.links.size
   claim every channel in @channels { channel.has_its_widths() }
@@ -61,7 +64,7 @@ pub fn Circuit.new(strokes: [Stroke]) -> Circuit {
   claim Plumbing(strokes) returns _ and identical(result.channels, Plumbing(strokes).channels)
 
   if strokes.is_empty() {
-    return Circuit { channels: [], stretches: [], traffic: Traffic([], home) }
+    return Circuit { channels: [], stretches: [], traffic: Traffic([], home), layouts: [] }
   }
 
   laid = Plumbing(strokes)
@@ -84,7 +87,7 @@ pub fn Circuit.new(strokes: [Stroke]) -> Circuit {
   }
 
   proof plumbing_leads_through_vessels(laid, stretches, traffic.links, rank)
-  Circuit { channels: laid.channels, stretches, traffic }
+  Circuit { channels: laid.channels, stretches, traffic, layouts: laid.layouts }
 }
 
 // Whether both of a link's ends are junctions of the channel.

@@ -1,6 +1,7 @@
 // Joins strokes to the circulation. An end that touches an earlier vessel makes a junction there.
 // A loose end gets a flight from the cannon, or a vein that leads home.
 import math { pi }
+import ./layout { Joint, Layout }
 import ./paper
 import ./point { Point, arc }
 import ./stroke { Pigment, Stroke, spacing }
@@ -16,6 +17,8 @@ pub type Kind = flight | vessel(Pigment) | vein
 
 pub data Channel {
   kind: Kind,
+  // The id of the vessel that this is, or was laid for. The two great veins have none.
+  owner: Size? = none,
   points: List<Point>,
   // A vessel's width at each point.
   widths: List<F64> = [],
@@ -24,6 +27,8 @@ pub data Channel {
   // A guess at the pressure at a vessel's two ends, from 1 at the cannon to 0 in the veins.
   levels: (F64, F64) = (0.0, 0.0),
 }
+
+pub fn Channel.is_vessel(self, id: Size) -> Bool { @kind is :vessel(_) and @owner == id }
 
 fn Channel.radius_at(self, index: Int) -> F64 {
   if @kind is :vessel(_) { @widths[index] / 2.0 } else { 0.0 }
@@ -60,6 +65,8 @@ pub spec fn are_kept(earlier: [Channel], later: [Channel]) -> Bool {
 pub type Plumbing {
   pub readonly channels: List<Channel> = [],
   pub readonly junction_count: Size = 2,
+  // How each stroke was laid.
+  pub readonly layouts: List<Layout> = [],
 }
   claim every channel in @channels { channel.has_its_widths() }
   claim @junction_count >= 2
@@ -122,17 +129,62 @@ fn half_ring(side: F64) -> List<Point> {
 fn Plumbing.add_vessel(edit self, stroke: Stroke) {
   claim are_kept(old @channels, @channels)
 
-  var points = stroke.dabs.map(dab => dab.at)
-  last = points.size - 1
-  (start, end) = @hookups(@vessel_near(points[0]), @vessel_near(points[last]))
-  if start is :onto(spot) { bend(edit points, 0, @point_at(spot)) }
-  if end is :onto(spot) { bend(edit points, last, @point_at(spot)) }
+  drawn = stroke.dabs.map(dab => dab.at)
+  last = drawn.size - 1
+  (start, end) = match stroke.pinned_to {
+    some(pinned) => (
+      @hookup_of(pinned.start, pinned.starts_upstream),
+      @hookup_of(pinned.end, not pinned.starts_upstream),
+    )
+    none => @hookups(@vessel_near(drawn[0]), @vessel_near(drawn[last]))
+  }
 
-  from = @connect(start, points[0])
-  to = @connect(end, points[last])
+  layout = stroke.pinned_to else @layout_of(start, end)
+  points = layout.bent(drawn)
+  from = @connect(start, points[0], layout.id)
+  to = @connect(end, points[last], layout.id)
   widths = stroke.dabs.map(dab => dab.width)
   levels = (@level(start), @level(end))
-  @lay(Channel { kind: :vessel(stroke.pigment), points, widths, levels }, from, to)
+  kind = Kind.vessel(stroke.pigment)
+  @lay(Channel { kind, owner: layout.id, points, widths, levels }, from, to)
+  @layouts.push(layout)
+}
+
+fn Plumbing.layout_of(self, start: Hookup, end: Hookup) -> Layout {
+  Layout {
+    id: if @layouts.last() is some(newest) { newest.id + 1 } else { 0 },
+    start: @joint_of(start),
+    end: @joint_of(end),
+    starts_upstream: @level(start) > @level(end),
+  }
+}
+
+// Where several vessels meet, the host is the oldest, since the others only end there.
+fn Plumbing.joint_of(self, hookup: Hookup) -> Joint? {
+  :onto(touched) = hookup else return none
+  spot = @oldest_at(touched)
+  host = @channels[spot.channel].owner else panic("every vessel has an id")
+  Joint { host, index: spot.index, at: @point_at(touched) }
+}
+
+fn Plumbing.oldest_at(self, spot: Spot) -> Spot {
+  junction = @channels[spot.channel].junctions.get(spot.index) else return spot
+  for number, channel in @channels[..spot.channel] {
+    if channel.kind is not :vessel(_) { continue }
+    for index, other in channel.junctions {
+      if other == junction { return Spot { channel: number, index } }
+    }
+  }
+
+  spot
+}
+
+fn Plumbing.hookup_of(self, end: Joint?, is_upstream: Bool) -> Hookup {
+  if end is some(joint) and @channels.find_where(it => it.is_vessel(joint.host)) is some(channel) {
+    return :onto(Spot { channel, index: joint.index })
+  }
+
+  if is_upstream { :from_cannon } else { :to_vein }
 }
 
 // Nothing flows between equal pressures, so this chooses hookups that are well apart.
@@ -158,7 +210,7 @@ fn Plumbing.level(self, hookup: Hookup) -> F64 {
 }
 
 // Lays whatever a vessel's end needs, and returns the junction there.
-fn Plumbing.connect(edit self, hookup: Hookup, end: Point) -> Int {
+fn Plumbing.connect(edit self, hookup: Hookup, end: Point, owner: Size) -> Int {
   proved require if hookup is :onto(spot) { @kind_at(spot) is some(:vessel(_)) }
   claim cannon < result < @junction_count and @junction_count >= old @junction_count
   claim are_kept(old @channels, @channels)
@@ -167,12 +219,12 @@ fn Plumbing.connect(edit self, hookup: Hookup, end: Point) -> Int {
 
   junction = @new_junction()
   if hookup is :from_cannon {
-    @lay(Channel { kind: :flight, points: flight_to(end) }, cannon, junction)
+    @lay(Channel { kind: :flight, owner, points: flight_to(end) }, cannon, junction)
   } else {
     mouth = @nearest(end, F64.infinity(), kind => kind is :vein)
       else panic("the great veins are laid first")
     points = vein_between(end, @point_at(mouth))
-    @lay(Channel { kind: :vein, points }, junction, @junction_at(mouth))
+    @lay(Channel { kind: :vein, owner, points }, junction, @junction_at(mouth))
   }
 
   junction
@@ -229,16 +281,6 @@ fn Plumbing.nearest(self, target: Point, max_gap: F64, is_wanted: fn(Kind) -> Bo
   }
 
   best
-}
-
-// Pulls one end of a line onto `target`, and the points near that end part of the way.
-fn bend(edit points: [Point], end: Int, target: Point) {
-  shift = target - points[end]
-  span = F64(min(points.size - 1, 8))
-  for i in 0..points.size {
-    pull = max(1.0 - F64((i - end).abs()) / span, 0.0)
-    points[i] = paper.kept_inside_border(points[i] + shift * pull)
-  }
 }
 
 fn flight_to(net: Point) -> List<Point> {

@@ -1,4 +1,5 @@
 import ./samples { Board, Doodle, line, strokes_of }
+import ./stroke { pinned }
 
 const trunk = line(100, 200, 400, 200)
 
@@ -112,4 +113,21 @@ test "a stroke joins the vessels if it starts within 9 of any of their walls, an
     expect (meeting > 1) == not within_reach.is_empty()
     expect meeting == 1 or within_reach.any(it => it.distance(added.points[0]) < 0.001)
   }
+}
+
+test "pinning strokes to their layouts changes no line or junction" (doodles: List<Doodle>) {
+  strokes = strokes_of(doodles, each(Board.all))
+  before = Plumbing(strokes)
+  after = Plumbing(pinned(strokes, before.layouts))
+  expect after.layouts == before.layouts and after.channels.size == before.channels.size
+  for i, channel in before.channels {
+    expect Channel { ..after.channels[i], levels: channel.levels } == channel
+  }
+}
+
+test "an end that touches only a branch's fat end is joined to the trunk there" {
+  branches = [line(250, 200, 250, 400, width: 28.0), line(250, 180, 250, 60)]
+  expect Plumbing([trunk, branches[1]]).layouts[1].start is none
+  expect Plumbing([trunk] + branches).layouts[2].start
+    == Joint { host: 0, index: 25, at: Point(250, 200) }
 }

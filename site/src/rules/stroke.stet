@@ -1,5 +1,6 @@
 // What the artist has drawn. The circulation is worked out from the strokes and nothing else.
 import json { Json }
+import ./layout { Layout }
 import ./paper
 import ./point { Point }
 
@@ -30,7 +31,13 @@ pub data Dab { at: Point, width: F64 }
 
 pub Dab is Json
 
-pub data Stroke { pigment: Pigment, dabs: List<Dab> } where dabs.size >= 2
+pub data Stroke {
+  pigment: Pigment,
+  dabs: List<Dab>,
+  // A retouch pins every stroke. Until then, a stroke's layout follows from what its ends touch.
+  pinned_to: Layout? = none,
+} where dabs.size >= 2
+
 pub Stroke is Json
 
 pub type Gauge = hairline | lane | highway
@@ -40,6 +47,10 @@ pub fn gauge_of(width: F64) -> Gauge {
 }
 
 pub fn Stroke.gauge(self) -> Gauge { gauge_of(@dabs.sum(dab => dab.width) / F64(@dabs.size)) }
+
+pub fn pinned(strokes: [Stroke], layouts: [Layout]) -> List<Stroke> {
+  List.filled_by(strokes.size, i => Stroke { ..strokes[i], pinned_to: layouts[i] })
+}
 
 pub fn fit_on_a_poster(strokes: [Stroke]) -> Bool {
   strokes.size <= max_strokes and strokes.sum(stroke => stroke.dabs.size) <= max_dabs
