@@ -150,32 +150,38 @@ fn road_from(junction: Int, circuit: Circuit, edit usher: Usher) -> Road {
 // After the poster changes, a cell carries on from where it was, or bails out if its road has gone.
 pub fn Cell.reroute(edit self, before: Circuit, after: Circuit) {
   claim @place.stage() == (old @place).stage()
-  claim is_carried_over(old @place, @place, after)
+  claim is_carried_over(old @place, @place, before, after)
 
   :road(road) = copy @place else return
+  channel = before.channels[road.channel]
   @place = match after.stretches.find_where(
-    stretch => stretch.covers(road.channel, road.position)
+    it => it.covers(road.position) and after.channels[it.channel].is_same_road(channel)
   ) {
-    some(stretch) => :road(Road { ..road, stretch })
+    some(stretch) => :road(Road { ..road, stretch, channel: after.stretches[stretch].channel })
     none => :parachute(road.point(before), 0.0)
   }
 }
 
-// Nobody is left on a road that has gone, and nobody else is moved.
-pub spec fn is_carried_over(before: Place, after: Place, circuit: Circuit) -> Bool {
+// Nobody is left on a road that has gone or been relaid, and nobody else is moved.
+pub spec fn is_carried_over(before: Place, after: Place, was: Circuit, now: Circuit) -> Bool {
   match (before, after) {
-    (:road(a), :road(b)) => b.channel == a.channel
-      and identical(b.position, a.position)
-      and 0 <= b.stretch < circuit.stretches.size
-      and b.lies_on(circuit.stretches[b.stretch])
-    (:road(a), :parachute(_, _)) => not circuit.stretches.any(it => a.lies_on(it))
+    (:road(a), :road(b)) => identical(b.position, a.position)
+      and now.stretches.get(b.stretch) is some(stretch)
+      and b.channel == stretch.channel
+      and a.lies_on(stretch, was, now)
+    (:road(a), :parachute(_, _)) => not now.stretches.any(it => a.lies_on(it, was, now))
     else => identical(before, after)
   }
 }
 
-// This doesn't call `covers`, so that a slip there can't change the claim too.
-spec fn Road.lies_on(self, stretch: Stretch) -> Bool {
-  @channel == stretch.channel
+// This calls neither `covers` nor `is_same_road`, so that a slip there can't change the claim too.
+spec fn Road.lies_on(self, stretch: Stretch, was: Circuit, now: Circuit) -> Bool {
+  was.channels.get(@channel) is some(earlier)
+    and now.channels.get(stretch.channel) is some(later)
+    and later.owner == earlier.owner
+    and later.points == earlier.points
+    and (later.kind is :flight) == (earlier.kind is :flight)
+    and (later.kind is :vein) == (earlier.kind is :vein)
     and if stretch.start < stretch.end {
       F64(stretch.start) <= @position <= F64(stretch.end)
     } else {

@@ -20,9 +20,7 @@ pub data Stretch { channel: Int, start: Int, end: Int, pressures: (F64, F64) = (
 pub fn Stretch.low(self) -> Int { min(@start, @end) }
 pub fn Stretch.high(self) -> Int { max(@start, @end) }
 
-pub fn Stretch.covers(self, channel: Int, position: F64) -> Bool {
-  @channel == channel and F64(@low()) <= position <= F64(@high())
-}
+pub fn Stretch.covers(self, position: F64) -> Bool { F64(@low()) <= position <= F64(@high()) }
 
 // A stretch has the same number as its link in `traffic`.
 pub type Circuit {

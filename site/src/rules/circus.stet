@@ -23,7 +23,7 @@ pub fn Circus.apply(edit self, change: Change) {
   claim @edition > old @edition
   claim every i, cell in old @troupe.cells { @troupe.cells[i].place.stage() == cell.place.stage() }
   claim every i, cell in old @troupe.cells {
-    is_carried_over(cell.place, @troupe.cells[i].place, @poster.circuit)
+    is_carried_over(cell.place, @troupe.cells[i].place, old @poster.circuit, @poster.circuit)
   }
 
   // No road is swapped under a cell, so a change can't carry one from a flight to a vein.

@@ -30,6 +30,13 @@ pub data Channel {
 
 pub fn Channel.is_vessel(self, id: Size) -> Bool { @kind is :vessel(_) and @owner == id }
 
+// Whether two posters' channels are one road, whatever its number, ink or width in each.
+pub fn Channel.is_same_road(self, other: Channel) -> Bool {
+  @owner == other.owner
+    and (@kind == other.kind or (@kind is :vessel(_) and other.kind is :vessel(_)))
+    and @points == other.points
+}
+
 fn Channel.radius_at(self, index: Int) -> F64 {
   if @kind is :vessel(_) { @widths[index] / 2.0 } else { 0.0 }
 }

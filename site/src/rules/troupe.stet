@@ -84,8 +84,10 @@ fn track(edit footprints: List<Footprint>, stretch: Int, from: F64, to: F64) {
 
 pub fn Troupe.reroute(edit self, before: Circuit, after: Circuit) {
   claim every i, cell in old @cells { @cells[i].place.stage() == cell.place.stage() }
-  claim every i, cell in old @cells { is_carried_over(cell.place, @cells[i].place, after) }
+  claim every i, cell in old @cells { is_carried_over(cell.place, @cells[i].place, before, after) }
 
-  @usher.keep_channels(after.channels.size)
+  @usher.renumber(
+    before.channels.map(channel => after.channels.find_where(it => it.is_same_road(channel)))
+  )
   for edit cell in @cells { cell.reroute(before, after) }
 }

@@ -9,7 +9,7 @@ pub const squeeze_length = 440
 const between_shots = 14
 const between_admissions = 40
 
-// An exit from a junction. Unlike a link's number, this stays the same when the poster changes.
+// An exit from a junction. Unlike a link's number, this stays the same when junctions are added.
 data Way { channel: Int, start: Int, is_forward: Bool }
 
 fn way_into(stretch: Stretch) -> Way {
@@ -75,5 +75,9 @@ pub fn Usher.direct(edit self, links: [Link], stretches: [Stretch], junction: In
   exit
 }
 
-// Forgets the channels that have gone, since later ones will take their numbers.
-pub fn Usher.keep_channels(edit self, count: Size) { @owed.retain((way, _) => way.channel < count) }
+// Takes each channel's new number, and forgets those that have none.
+pub fn Usher.renumber(edit self, numbers: [Int?]) {
+  for way, debt in replace(edit @owed, Map()) {
+    if numbers[way.channel] is some(channel) { @owed[Way { ..way, channel }] = debt }
+  }
+}

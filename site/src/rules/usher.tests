@@ -26,3 +26,13 @@ test "the cannon fires only while the heart squeezes" {
   usher.tick(400, false)
   expect usher.fires()
 }
+
+test "an exit that's renumbered doesn't jump the queue, and one that takes an old number does" {
+  links = [900, 100].map(flow => Link { from: 1, to: 0, pull: 1, flow })
+  var usher = Usher()
+  for newest in [1, 0] { expect usher.direct(links, stretches[..2], 1) == newest }
+  usher.renumber([none, 2])
+  expect usher.direct(links, stretches[1..3], 1) == 0
+  usher.renumber([none, 0, none])
+  expect usher.direct(links, stretches[..2], 1) == 1
+}
