@@ -2,7 +2,9 @@
 import ./cell { has_passed, is_carried_over, is_in_order, keeps_to_the_roads }
 import ./commute { is_next_stop, stop_at }
 import ./plumbing { are_kept }
-import ./poster { Change, Poster, differ_only_in_ink, is_changed_by, nested_posters_share_channels }
+import ./poster {
+  Change, Poster, are_nested, differ_only_in_ink, is_changed_by, nested_posters_share_channels,
+}
 import ./stroke { Stroke }
 import ./troupe { Troupe, troupe_size }
 
@@ -26,9 +28,13 @@ pub fn Circus.apply(edit self, change: Change) {
     is_carried_over(cell.place, @troupe.cells[i].place, old @poster.circuit, @poster.circuit)
   }
 
+  // Adding or taking off the last strokes relays no road.
+  claim if are_nested(old @poster.strokes, @poster.strokes) {
+    are_kept(old @poster.circuit.channels, @poster.circuit.channels)
+      or are_kept(@poster.circuit.channels, old @poster.circuit.channels)
+  }
+
   // No road is swapped under a cell, so a change can't carry one from a flight to a vein.
-  claim are_kept(old @poster.circuit.channels, @poster.circuit.channels)
-    or are_kept(@poster.circuit.channels, old @poster.circuit.channels)
   claim every i, cell in old @troupe.cells {
     stop = stop_at(@troupe.cells[i].place, @poster.circuit)
     stop == :parachute or stop == stop_at(cell.place, old @poster.circuit)

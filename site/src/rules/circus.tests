@@ -1,7 +1,8 @@
 import ./ink { Ink }
+import ./retouch { Retouch }
 import ./samples { Board, Doodle, line, strokes_of }
 
-type Step = draw(Doodle) | clear | undo | redo | watch
+type Step = draw(Doodle) | retouch(u8, Retouch) | clear | undo | redo | watch
 
 fn looks_the_same(a: Poster, b: Poster) -> Bool {
   a.strokes == b.strokes and a.circuit == b.circuit and a.ink == b.ink
@@ -19,6 +20,14 @@ test "Undo and Redo match two stacks of whole posters, while the cells run" (ste
         circus.apply(
           if step is :draw(doodle) { :draw(strokes_of([doodle], board)) } else { :clear }
         )
+        past.push(before)
+        future.clear()
+      }
+      :retouch(pick, how) => {
+        if before.strokes.is_empty() { continue }
+        vessel = Int(pick) % before.strokes.size
+        if not how.would_change(before.strokes[vessel]) { continue }
+        circus.apply(:retouch(vessel, how))
         past.push(before)
         future.clear()
       }

@@ -76,6 +76,17 @@ pub fn Ink.extended_to(self, circuit: Circuit) -> Ink {
   ink
 }
 
+// The same color, on a poster that has been retouched. A vessel with a new ink is bare.
+pub fn Ink.carried_over(self, before: Circuit, after: Circuit) -> Ink {
+  var ink = Ink(after)
+  for number, channel in after.channels {
+    source = before.channels.find_where(it => it.is_same_road(channel) and it.kind == channel.kind)
+    if source is some(earlier) { ink.tones[number] = @tones[earlier] }
+  }
+
+  ink
+}
+
 // Tone grows with the logarithm of the flow, as the eye expects. A fine vessel needs less to blush.
 fn limit_of(circuit: Circuit, number: Int) -> Int {
   stretch = circuit.stretches[number]

@@ -150,7 +150,7 @@ fn Plumbing.add_vessel(edit self, stroke: Stroke) {
   points = layout.bent(drawn)
   from = @connect(start, points[0], layout.id)
   to = @connect(end, points[last], layout.id)
-  widths = stroke.dabs.map(dab => dab.width)
+  widths = stroke.widths()
   levels = (@level(start), @level(end))
   kind = Kind.vessel(stroke.pigment)
   @lay(Channel { kind, owner: layout.id, points, widths, levels }, from, to)

@@ -3,6 +3,7 @@ import ./circuit { Circuit }
 import ./history { History, max_steps }
 import ./ink { Ink }
 import ./plumbing { are_kept, later_strokes_keep_channels }
+import ./retouch { Retouch }
 import ./stroke { Stroke }
 import ./troupe { Footprint }
 
@@ -10,7 +11,7 @@ import ./troupe { Footprint }
 pub type Sheet { strokes: List<Stroke>, ink: Ink? }
   claim if @ink is some(ink) { ink.fits(Circuit(@strokes)) }
 
-pub type Change = draw(List<Stroke>) | clear | undo | redo
+pub type Change = draw(List<Stroke>) | retouch(vessel: Int, how: Retouch) | clear | undo | redo
 
 pub type Poster {
   pub readonly strokes: List<Stroke>,
@@ -21,7 +22,6 @@ pub type Poster {
   // The flow depends on the strokes alone, and not on how the poster came to have them.
   claim Circuit(@strokes) returns _ and identical(@circuit, Circuit(@strokes))
   claim @ink.fits(@circuit)
-  claim leads_up_to(@history.past, @strokes) and leads_up_to(@history.future, @strokes)
 
 // A poster that was drawn some time ago, and can be undone a stroke at a time.
 pub fn Poster.new(strokes: [Stroke]) -> Poster {
@@ -41,7 +41,7 @@ pub fn Poster.can_redo(self) -> Bool { not @history.future.is_empty() }
 
 pub fn Poster.apply(edit self, change: Change) {
   claim is_changed_by(change, old self, self)
-  claim are_nested(old @strokes, @strokes)
+  claim if change is :draw(_) | :clear { are_nested(old @strokes, @strokes) }
 
   sheet = Sheet { strokes: @strokes, ink: @ink }
   next = match change {
@@ -53,6 +53,13 @@ pub fn Poster.apply(edit self, change: Change) {
       prove identical(@strokes[..old @strokes.size], old @strokes)
       prove are_kept(old @circuit.channels, @circuit.channels)
       @ink = @ink.extended_to(@circuit)
+      return
+    }
+    :retouch(vessel, how) => {
+      @history.record(sheet)
+      @strokes = how.applied(@strokes, @circuit.layouts, vessel)
+      before = replace(edit @circuit, Circuit(@strokes))
+      @ink = @ink.carried_over(before, @circuit)
       return
     }
     :clear => {
@@ -79,6 +86,7 @@ pub spec fn is_changed_by(change: Change, before: Poster, after: Poster) -> Bool
     :draw(strokes) => identical(after.strokes, before.strokes + strokes)
       and after.ink.adds_nothing_to(before.ink)
       and is_new_step(before, after)
+    :retouch(_, _) => is_new_step(before, after)
     :clear => after.strokes.is_empty() and is_new_step(before, after)
     :undo if was.past.is_empty() => identical(after, before)
     :undo => is_taken_off(after, was.past, now.past) and is_put_on(before, was.future, now.future)
@@ -137,14 +145,7 @@ pub spec fn are_nested(a: [Stroke], b: [Stroke]) -> Bool {
   identical(a[..shared], b[..shared])
 }
 
-// Whether each step from the bottom of a pile to these strokes only adds or removes the last ones.
-spec fn leads_up_to(pile: [Sheet], strokes: [Stroke]) -> Bool {
-  every i, sheet in pile {
-    are_nested(sheet.strokes, if i + 1 < pile.size { pile[i + 1].strokes } else { strokes })
-  }
-}
-
-// A channel's number means the same line before and after a change.
+// A channel's number means the same line before and after the last strokes come or go.
 pub proof fn nested_posters_share_channels(a: Poster, b: Poster) {
   require are_nested(a.strokes, b.strokes)
   claim are_kept(a.circuit.channels, b.circuit.channels)

@@ -31,9 +31,17 @@ pub data Dab { at: Point, width: F64 }
 
 pub Dab is Json
 
+const notch_ratio = 1.25
+
+// Twelve take the thinnest line to the widest, so no vessel can go further.
+pub type Notches = Int where -12 <= it <= 12
+
 pub data Stroke {
   pigment: Pigment,
+  // These stay as they were drawn.
   dabs: List<Dab>,
+  // How often it has been widened, less how often it has been squeezed.
+  notches: Notches = 0,
   // A retouch pins every stroke. Until then, a stroke's layout follows from what its ends touch.
   pinned_to: Layout? = none,
 } where dabs.size >= 2
@@ -46,7 +54,16 @@ pub fn gauge_of(width: F64) -> Gauge {
   if width < 4.5 { :hairline } else if width < 16.0 { :lane } else { :highway }
 }
 
-pub fn Stroke.gauge(self) -> Gauge { gauge_of(@dabs.sum(dab => dab.width) / F64(@dabs.size)) }
+// The present width at each dab.
+pub fn Stroke.widths(self) -> List<F64> {
+  factor = notch_ratio.powi(@notches.abs())
+  @dabs.map(dab => {
+    scaled = if @notches < 0 { dab.width / factor } else { dab.width * factor }
+    scaled.clamp(thinnest, widest)
+  })
+}
+
+pub fn Stroke.gauge(self) -> Gauge { gauge_of(@widths().sum() / F64(@dabs.size)) }
 
 pub fn pinned(strokes: [Stroke], layouts: [Layout]) -> List<Stroke> {
   List.filled_by(strokes.size, i => Stroke { ..strokes[i], pinned_to: layouts[i] })

@@ -10,10 +10,11 @@ pub spec fn has_same_flow_and_color(a: Poster, b: Poster) -> Bool {
   identical(a.strokes, b.strokes) and identical(a.circuit, b.circuit) and identical(a.ink, b.ink)
 }
 
-// Take a step. Then draw, clear, undo, redo and wait as you like, without getting more than 1,000
-// steps ahead. Once every step is undone, all is as it was.
+// Take a step. Then draw, retouch, clear, undo, redo and wait as you like, without getting more
+// than 1,000 steps ahead. Once every step is undone, all is as it was.
 pub fn undo_is_exact(edit circus: Circus, first: Change, events: [Event]) {
-  require first is :draw(_) | :clear or (first is :redo and circus.poster.can_redo())
+  require first is :draw(_) | :retouch(_, _) | :clear
+    or (first is :redo and circus.poster.can_redo())
   claim has_same_flow_and_color(circus.poster, old circus.poster)
 
   spec start = circus.poster

@@ -10,6 +10,7 @@ test "the proved round trips run to their end, on a poster whose color is still 
   shortcut = Change.draw([line(800, 300, 900, 300, width: 28.0)])
   undo_is_exact(edit circus, shortcut, [
     :wait(900),
+    :change(:retouch(0, :remove)),
     :change(:clear),
     :change(:undo),
     :wait(900),
