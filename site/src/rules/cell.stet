@@ -31,7 +31,8 @@ pub table Room    | stage: Stage | seconds: F64 {
 const parachute_seconds = 1.6
 
 // `position` counts a channel's points, so it means the same when new junctions cut the channel up.
-pub data Road { stretch: Int, channel: Int, position: F64 }
+// `radius` is the channel's when the cell last moved, so a squeeze doesn't jolt the cell sideways.
+pub data Road { stretch: Int, channel: Int, position: F64, radius: F64 }
 
 // A progress goes from 0 to 1.
 pub type Place =
@@ -144,7 +145,8 @@ fn place_after(room: Room, circuit: Circuit, edit usher: Usher) -> Place? {
 fn road_from(junction: Int, circuit: Circuit, edit usher: Usher) -> Road {
   stretch = usher.direct(circuit.traffic.links, circuit.stretches, junction)
   chosen = circuit.stretches[stretch]
-  Road { stretch, channel: chosen.channel, position: F64(chosen.start) }
+  radius = circuit.channels[chosen.channel].radius_at(chosen.start)
+  Road { stretch, channel: chosen.channel, position: F64(chosen.start), radius }
 }
 
 // After the poster changes, a cell carries on from where it was, or bails out if its road has gone.
@@ -207,7 +209,8 @@ fn Road.further(self, circuit: Circuit, seconds: F64) -> Road {
 
   step = segments_a_second * seconds
   end = F64(circuit.stretches[@stretch].end)
-  Road { ..self, position: end.clamp(@position - step, @position + step) }
+  position = end.clamp(@position - step, @position + step)
+  Road { ..self, position, radius: circuit.channels[@channel].radius_at(position.to_int_clamped()) }
 }
 
 // From 0 to 1. A cell loads up in a tent, and spends its load as the pressure falls along a vessel.

@@ -37,7 +37,7 @@ pub fn Channel.is_same_road(self, other: Channel) -> Bool {
     and @points == other.points
 }
 
-fn Channel.radius_at(self, index: Int) -> F64 {
+pub fn Channel.radius_at(self, index: Int) -> F64 {
   if @kind is :vessel(_) { @widths[index] / 2.0 } else { 0.0 }
 }
 

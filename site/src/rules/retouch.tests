@@ -1,5 +1,8 @@
+import ./circus { Circus }
 import ./point { Point }
 import ./poster { Poster }
+import ./routes { location }
+import ./samples { line }
 import ./stroke { Dab }
 
 fn poster_with(widths: [F64]) -> Poster {
@@ -38,4 +41,36 @@ test "from any drawn width, opposite presses cancel exactly, even by way of a li
   presses = press_to_limit(edit poster, there)
   for _ in 0..presses { poster.apply(:retouch(0, back)) }
   expect poster.strokes[0].widths() == [width, width]
+}
+
+fn run(edit circus: Circus, seconds: Int) {
+  for _ in 0..seconds * 4 { circus.advance(250) }
+}
+
+fn locations(circus: Circus) -> List<Point> {
+  cells = circus.troupe.cells
+  List.filled_by(cells.size, i => location(i, cells[i].place, circus.poster.circuit))
+}
+
+// How far the cells in a poster's first vessel stray from its line.
+fn widest_weave(circus: Circus) -> F64 {
+  circuit = circus.poster.circuit
+  var furthest = 0.0
+  for i, at in locations(circus) {
+    if circus.troupe.cells[i].place is :road(road) and circuit.channels[road.channel].is_vessel(0) {
+      furthest = max(furthest, at.distance(road.point(circuit)))
+    }
+  }
+
+  furthest
+}
+
+test "a squeeze moves no cell, and they keep within the new walls once they move on" {
+  var circus = Circus([line(100, 300, 400, 300, width: 28.0)])
+  run(edit circus, 12)
+  before = locations(circus)
+  for _ in 0..12 { circus.apply(:retouch(0, :squeeze)) }
+  expect locations(circus) == before and widest_weave(circus) > 10.0
+  circus.advance(20)
+  expect 0.0 < widest_weave(circus) < 1.1
 }

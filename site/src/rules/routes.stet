@@ -25,7 +25,7 @@ pub fn location(number: Int, place: Place, circuit: Circuit) -> Point {
   match place {
     :seat => ring_center + seat(number)
     :inside(room, progress) => ring_center + in_room(number, room, progress)
-    :road(road) => road.point(circuit) + weave(number, road, circuit)
+    :road(road) => road.point(circuit) + weave(number, road)
     :parachute(from, progress) => {
       from.toward(ring_center + seat(number), progress) + Point(0, -70) * (pi * progress).sin()
     }
@@ -33,11 +33,8 @@ pub fn location(number: Int, place: Place, circuit: Circuit) -> Point {
 }
 
 // Cells weave from wall to wall, and so fill a wide vessel.
-fn weave(number: Int, road: Road, circuit: Circuit) -> Point {
-  channel = circuit.channels[road.channel]
-  if channel.kind is not :vessel(_) { return Point {} }
-  width = channel.widths[road.position.to_int_clamped()]
-  Point.polar(0.4 * width, F64(number) * 2.4 + road.position * 0.3)
+fn weave(number: Int, road: Road) -> Point {
+  Point.polar(0.8 * road.radius, F64(number) * 2.4 + road.position * 0.3)
 }
 
 pub fn seat(number: Int) -> Point { in_aisle(number, 0) }
