@@ -23,24 +23,29 @@ pub fn Act.strokes(self) -> [Stroke] {
   }
 }
 
-pub fn Act.is_among(self, drawn: [Stroke]) -> Bool {
-  claim result == every stroke in @strokes() { drawn.has(stroke) }
+// A vessel is known by how it was drawn, which no retouch changes.
+spec fn is_drawn(stroke: Stroke, drawn: [Stroke]) -> Bool {
+  any other in drawn { other.dabs == stroke.dabs }
+}
 
-  @strokes().all(stroke => drawn.has(stroke))
+pub fn Act.is_among(self, drawn: [Stroke]) -> Bool {
+  claim result == every stroke in @strokes() { is_drawn(stroke, drawn) }
+
+  @strokes().all(stroke => drawn.any(it => it.dabs == stroke.dabs))
 }
 
 // The strokes that would make this act whole, in its own order.
 pub fn Act.missing_from(self, drawn: [Stroke]) -> List<Stroke> {
-  claim every added in result { not drawn.has(added) }
+  claim every added in result { not is_drawn(added, drawn) }
   claim every added in result {
     any stroke in @strokes() { identical(added, stroke) }
   }
 
   claim every stroke in @strokes() {
-    drawn.has(stroke) or any added in result { identical(added, stroke) }
+    is_drawn(stroke, drawn) or any added in result { identical(added, stroke) }
   }
 
-  @strokes().filter(stroke => not drawn.has(stroke))
+  @strokes().filter(stroke => not drawn.any(it => it.dabs == stroke.dabs))
 }
 
 fn trace(origin: Point, pigment: Pigment, width: F64, line: [Point]) -> Stroke {

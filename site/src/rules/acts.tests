@@ -1,6 +1,7 @@
 import json
 import ./circuit { Circuit }
 import ./ink { Ink }
+import ./poster { Poster }
 import ./samples { Doodle, strokes_of }
 
 // The lion's average tone, on a poster that also has these strokes.
@@ -30,4 +31,14 @@ test "an act's missing strokes come in its own order" (act: Act, picks: [u8], do
   }
 
   expect act.missing_from(present.map(i => whole[i]) + strokes_of(doodles, :grid)) == absent
+}
+
+test "an act's vessel is present however it's retouched, until it's removed" {
+  var poster = Poster(seal_strokes)
+  poster.apply(:retouch(0, :squeeze))
+  poster.apply(:retouch(1, :widen))
+  poster.apply(:retouch(2, :reink(:gold)))
+  expect Act.seal.is_among(poster.strokes)
+  poster.apply(:retouch(0, :remove))
+  expect Act.seal.missing_from(poster.strokes) == seal_strokes[..1]
 }
