@@ -7,7 +7,7 @@ import ./rules/brush { Brush }
 import ./rules/circus { Circus }
 import ./rules/poster { Change }
 import ./rules/ringmaster
-import ./rules/stroke { Stroke, fit_on_a_poster }
+import ./rules/stroke { Stroke, are_soundly_pinned, fit_on_a_poster }
 
 // These are in milliseconds. A hidden tab gets no frames, so a long gap counts as a short one.
 const longest_gap = 250.0
@@ -19,7 +19,9 @@ const house_billing = "200 red cells ★ one heart ★ no intermission"
 // Vessels that have already left the circulation, and are still being wound in.
 pub data Reel { vessels: List<Vessel>, progress: F64 = 0.0 }
 
-data Saved { strokes: List<Stroke> = [] } where fit_on_a_poster(strokes)
+data Saved { strokes: List<Stroke> = [] }
+  where fit_on_a_poster(strokes) and are_soundly_pinned(strokes)
+
 Saved is Json
 
 // The area :unsent outlasts a crash. If another tab changes the poster, this one starts again from

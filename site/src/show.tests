@@ -268,6 +268,31 @@ test "a damaged save opens as a blank poster" {
   expect vessel_count(tab) == 1
 }
 
+test "a save whose pins describe no circulation opens as a blank poster too" {
+  set_time_limit(120s)
+  var retouched = Circus([
+    line(100, 200, 400, 200),
+    line(130, 208, 370, 208),
+    line(250, 214, 250, 400),
+  ])
+  retouched.apply(:retouch(0, :squeeze))
+  sound = json.encode(Saved { strokes: retouched.poster.strokes })
+  tab = open_circus()
+  for (from, to) in [
+    (`"id":0`, `"id":0`),
+    (`"id":2`, `"id":1`),
+    (`"index":45`, `"index":51`),
+    (`"index":45`, `"index":5`),
+    (`"index":20`, `"index":0`),
+    (`"host":1`, `"host":2`),
+    (`"notches":-1`, `"notches":-13`),
+  ] {
+    tab.store(:unsent, "poster", sound.replace(from, to))
+    tab.reload()
+    expect vessel_count(tab) == if from == to { 3 } else { 0 }
+  }
+}
+
 const banner = "Words on the banner"
 
 // Opens the page on a Lion and a banner that an earlier version saved.

@@ -6,6 +6,8 @@ import ./point { Point }
 
 // An end was bent to `at`, where it joined the point `index` of the vessel whose id is `host`.
 pub data Joint { host: Size, index: Size, at: Point }
+  where 0.0 <= at.x <= paper.width and 0.0 <= at.y <= paper.height
+
 pub Joint is Json
 
 pub data Layout {

@@ -6,7 +6,7 @@ import ./point { Point }
 import ./poster { Poster }
 import ./routes { location }
 import ./samples { Board, Doodle, line, strokes_of }
-import ./stroke { Dab }
+import ./stroke { Dab, are_soundly_pinned }
 
 fn poster_with(widths: [F64]) -> Poster {
   dabs =
@@ -247,6 +247,7 @@ fn expect_the_rest_untouched(before: Circus, after: Circus, vessel: Int, how: Re
     expect after.troupe.parachutes() == before.troupe.parachutes()
   }
 
+  expect are_soundly_pinned(after.poster.strokes)
   expect tones(after) == color and reloaded(after).poster.circuit == after.poster.circuit
   expect vessels(after).map(it => it.points) == lines and meetings(after) == met
 }

@@ -1,6 +1,6 @@
 // What the artist has drawn. The circulation is worked out from the strokes and nothing else.
 import json { Json }
-import ./layout { Layout }
+import ./layout { Joint, Layout }
 import ./paper
 import ./point { Point }
 
@@ -67,6 +67,33 @@ pub fn Stroke.gauge(self) -> Gauge { gauge_of(@widths().sum() / F64(@dabs.size))
 
 pub fn pinned(strokes: [Stroke], layouts: [Layout]) -> List<Stroke> {
   List.filled_by(strokes.size, i => Stroke { ..strokes[i], pinned_to: layouts[i] })
+}
+
+// Whether a save's pins can be trusted. Those of a damaged one may describe no circulation.
+pub fn are_soundly_pinned(strokes: [Stroke]) -> Bool {
+  // This lets Stet prove that every save from before there were pins still opens.
+  if strokes.all(stroke => stroke.pinned_to is none) { return true }
+
+  for i, stroke in strokes {
+    layout = stroke.pinned_to else continue
+    earlier = strokes[..i]
+    joints = [layout.start, layout.end].filter_map(it => it)
+    is_sound = earlier.all(it => it.pinned_to is some(other) and other.id < layout.id)
+      and joints.all(joint => joint.host < layout.id and is_open_to(joint, earlier))
+      and Set.of(joints.map(joint => (joint.host, joint.index))).size == joints.size
+    if not is_sound { return false }
+  }
+
+  true
+}
+
+// A host that's still there has to have the point, and not be joined to an older vessel at it.
+fn is_open_to(joint: Joint, strokes: [Stroke]) -> Bool {
+  host = strokes.first_where(it => it.pinned_to?.id == joint.host) else return true
+  last = host.dabs.size - 1
+  if joint.index != 0 and joint.index != last { return joint.index < last }
+  onward = if joint.index == 0 { host.pinned_to?.start } else { host.pinned_to?.end }
+  not strokes.any(it => it.pinned_to?.id == onward?.host)
 }
 
 pub fn fit_on_a_poster(strokes: [Stroke]) -> Bool {
