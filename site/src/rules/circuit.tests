@@ -1,5 +1,5 @@
 import ./point { Point }
-import ./samples { Board, Doodle, line, strokes_of }
+import ./samples { Board, Doodle, dashes, line, strokes_of }
 import ./stroke { Dab }
 import ./traffic { whole_flow }
 
@@ -59,15 +59,6 @@ test "there's no way from the cannon to a vein but through a drawn vessel" (dood
       if next.from == link.to { expect kinds[j] is :vessel(_) }
     }
   }
-}
-
-// Equal dashes that don't touch, down one column and up the next, so each vein joins the last.
-fn dashes(count: Size, length: F64, width: F64) -> List<Stroke> {
-  List.filled_by(count, i => {
-    row = if i / 25 % 2 == 0 { i % 25 } else { 24 - i % 25 }
-    (x, y) = (F64(420 - i / 25 * 124), F64(60 + row * 32))
-    line(x, y, x - length, y, width: width)
-  })
 }
 
 test "fifty equal highways get a fiftieth each" {

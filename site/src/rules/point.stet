@@ -15,6 +15,14 @@ pub fn Point.distance(self, other: Point) -> F64 { (other - self).length() }
 
 pub fn Point.toward(self, other: Point, fraction: F64) -> Point { self + (other - self) * fraction }
 
+pub fn Point.distance_to_segment(self, from: Point, to: Point) -> F64 {
+  (offset, span) = (self - from, to - from)
+  squared = span.x * span.x + span.y * span.y
+  if squared == 0.0 { return @distance(from) }
+  fraction = (offset.x * span.x + offset.y * span.y) / squared
+  @distance(from.toward(to, fraction.clamp(0.0, 1.0)))
+}
+
 // The point that's `fraction` of the way along a line, counting each of its segments as equal.
 pub fn along(line: [Point], fraction: F64) -> Point {
   require line.size >= 2
@@ -48,6 +56,9 @@ fn rounded(line: [Point]) -> List<Point> {
   points + [line[line.size - 1]]
 }
 
+expect Point(4, 3).distance_to_segment(Point(0, 0), Point(8, 0)) == 3.0
+expect Point(12, 3).distance_to_segment(Point(0, 0), Point(8, 0)) == 5.0
+expect Point(4, 3).distance_to_segment(Point(0, 0), Point(0, 0)) == 5.0
 expect along([Point(0, 0), Point(10, 0), Point(10, 20)], 0.75) == Point(10, 10)
 expect along([Point(0, 0), Point(10, 0)], 1.0) == Point(10, 0)
 expect arc(Point(0, 0), Point(4, 8), Point(8, 0), 2) == [Point(0, 0), Point(4, 4), Point(8, 0)]

@@ -10,6 +10,15 @@ pub fn line(x1: F64, y1: F64, x2: F64, y2: F64, width: F64 = 8.0) -> Stroke {
   brush.stroke() else panic("the line is too short")
 }
 
+// Equal dashes that don't touch, down one column and up the next, so each vein joins the last.
+pub fn dashes(count: Size, length: F64, width: F64) -> List<Stroke> {
+  List.filled_by(count, i => {
+    row = if i / 25 % 2 == 0 { i % 25 } else { 24 - i % 25 }
+    (x, y) = (F64(420 - i / 25 * 124), F64(60 + row * 32))
+    line(x, y, x - length, y, width: width)
+  })
+}
+
 // Generated strokes run between the twelve pegs of a board, so that they often meet, cross and
 // loop.
 pub type Board = grid | ring | border | both_sides
