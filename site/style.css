@@ -113,6 +113,13 @@ body {
   text-wrap: balance;
 }
 
+.retouching h2 label { display: flex; align-items: center; gap: 8px; color: inherit; font: inherit; }
+.retouching h2 input { margin: 0; font-size: 14px; }
+
+/* There's room for two lines, so that the buttons below don't move. */
+.picked { align-content: center; height: 36px; margin: 0; font-size: 13px; line-height: 1.2; }
+.picked strong { color: var(--gold); }
+
 .inks { display: flex; justify-content: space-between; padding: 2px 4px; }
 
 .inks button {

@@ -1,6 +1,7 @@
 import widgets/dialog
 import ./commands
 import ./panel
+import ./retouching { Retouching }
 import ./roll_call { RollCall }
 import ./show
 import ./stage { Stage }
@@ -15,6 +16,7 @@ view Page() {
     <aside class="panel">
       <panel.Ringmaster/>
       <panel.Tools/>
+      <section class="retouching"><Retouching/></section>
       <section><h2>"Dip your brush"</h2><panel.Inks/></section>
       <section><h2>"Or bring on an act"</h2><panel.Acts/></section>
       <section><RollCall/></section>

@@ -25,6 +25,7 @@ pub fn hear(key: KeyEvent) {
       hand.let_go()
       nib.let_go()
       show.follow(none)
+      show.pick(none)
     }
   }
 }

@@ -22,6 +22,12 @@ pub fn point_to(tab: BrowserTab, x: F64, y: F64) {
   tab.point_at(css(".poster"), x * scale, y * scale)
 }
 
+pub fn click_at(tab: BrowserTab, x: F64, y: F64) {
+  point_to(tab, x, y)
+  tab.pointer_down()
+  tab.pointer_up()
+}
+
 // Draws a level line from left to right, in this much time.
 pub fn draw_line(tab: BrowserTab, x: F64, y: F64, length: F64, time: Duration) {
   point_to(tab, x, y)

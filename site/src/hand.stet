@@ -57,7 +57,9 @@ pub fn lift(event: PointerEvent) {
   ended = @gesture.take() else return
 
   // On a small screen a click can slip far enough to make a stroke, so the click comes first.
-  if ended.is_click and (ended.cell is not none or show.star is not none) {
+  if ended.is_click and show.is_retouching {
+    show.pick_near(ended.start, picking_reach * units_per_pixel(event))
+  } else if ended.is_click and (ended.cell is not none or show.star is not none) {
     show.follow(ended.cell)
   } else {
     show.draw(ended.brush)

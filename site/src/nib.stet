@@ -33,6 +33,7 @@ pub fn press(event: KeyEvent) {
     "3" => @width = widest
     " " if event.repeat => {}
     " " => if @brush is none { @brush = Brush(hand.pigment, @tip, 0.0) } else { lift() }
+    "Enter" if show.is_retouching => show.pick_near(@tip, F64.infinity())
     "Enter" => show.follow(cell_near(show.circus, @tip, F64.infinity()))
     else => return
   }
@@ -80,6 +81,7 @@ pub view Nib() {
   ></div>
   <p class="legend">
     "Arrows move, and Shift hurries. Space starts and ends a stroke. "
-    "1, 2 and 3 set its width. Enter follows a cell."
+    "1, 2 and 3 set its width. "
+    if show.is_retouching { "Enter picks a vessel." } else { "Enter follows a cell." }
   </p>
 }

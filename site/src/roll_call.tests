@@ -1,15 +1,9 @@
 import test_tabs { BrowserTab, css, wait }
-import ./gestures { announcement, color_on, draw_line, open_circus, point_to, vessel_count }
+import ./gestures { announcement, click_at, color_on, draw_line, open_circus, vessel_count }
 
 with test_tabs
 
 fn counts(tab: BrowserTab) -> List<Int> { tab.texts(css(".count")).filter_map(it => it.to_int()) }
-
-fn click_at(tab: BrowserTab, x: F64, y: F64) {
-  point_to(tab, x, y)
-  tab.pointer_down()
-  tab.pointer_up()
-}
 
 test "the roll call finds all 200, and Undo sends home just those who were out" {
   tab = open_circus()

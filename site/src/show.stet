@@ -5,6 +5,8 @@ import ./paint/vessels { Vessel, vessels_of }
 import ./rules/acts { Act }
 import ./rules/brush { Brush }
 import ./rules/circus { Circus }
+import ./rules/picking { vessel_near }
+import ./rules/point { Point }
 import ./rules/poster { Change }
 import ./rules/ringmaster
 import ./rules/stroke { Stroke, are_soundly_pinned, fit_on_a_poster }
@@ -45,6 +47,9 @@ pub var remark: Text = ringmaster.welcome
 pub var is_paused = false
 pub var frame_number = 0
 
+// This goes up whenever the vessels change, and not just their color.
+pub var revision = 0
+
 // The number of the cell in the spotlight.
 pub var star: Int? = none
 
@@ -54,6 +59,12 @@ live pace = if @star is some(number) and @circus.troupe.cells[number].place is :
 } else {
   1.0
 }
+
+pub var is_retouching = false
+
+// The pick goes by its vessel's id, since Undo and Redo can move that in the drawing order.
+var picked_id: Size? = none
+pub live picked = @circus.poster.circuit.layouts.find_where(layout => layout.id == @picked_id)
 
 pub live vessel_count = @circus.poster.strokes.size
 pub live acts_on_stage = Act.all.filter(act => act.is_among(@circus.poster.strokes))
@@ -70,6 +81,19 @@ pub fn follow(cell: Int?) { @star = cell }
 pub fn toggle_spotlight() {
   starting = @circus.troupe.cells.find_where(cell => cell.place is :inside(:right_atrium, _))
   @star = if @star is none { starting else 0 } else { none }
+}
+
+pub fn set_retouching(is_on: Bool) {
+  @is_retouching = is_on
+  pick(none)
+}
+
+pub fn pick(vessel: Int?) {
+  @picked_id = vessel.map(it => @circus.poster.circuit.layouts[it].id)
+}
+
+pub fn pick_near(target: Point, reach: F64) {
+  pick(vessel_near(@circus.poster.circuit, target, reach))
 }
 
 pub fn draw(brush: Brush) {
@@ -122,7 +146,9 @@ fn apply(change: Change) {
   vessels = vessels_of(@circus.poster)
   parachutes = @circus.troupe.parachutes()
   @circus.apply(change)
+  @revision += 1
   @saved.set(Saved { strokes: @circus.poster.strokes })
+  if @picked is none { pick(none) }
   added = @vessel_count - vessels.size
   if added < 0 {
     @reel = Reel { vessels: vessels[@vessel_count..] }
@@ -139,7 +165,9 @@ fn apply(change: Change) {
 
 fn reopen() {
   @circus.reopen(if @shows_older { @older.value.strokes } else { @saved.value.strokes })
+  @revision += 1
   @reel = none
+  pick(none)
 }
 
 task perform {

@@ -8,14 +8,15 @@ import ./paint/spotlight { paint_spotlight }
 import ./paint/reel { paint_reeling }
 import ./hand
 import ./nib { Nib }
-import ./paint/vessels { paint_draft, paint_drawing }
+import ./paint/vessels { paint_draft, paint_drawing, vessels_of }
+import ./paint/highlight { paint_highlight }
 import ./paint/cells { paint_performance }
 
 const most_pixels = 2400
 const dabs_a_frame = 700
 
 // From the bottom up.
-type Layer = paper | drawing | trim | troupe
+type Layer = paper | drawing | trim | troupe | pick
 
 fn paint(pen: Pen, layer: Layer) {
   match layer {
@@ -23,6 +24,9 @@ fn paint(pen: Pen, layer: Layer) {
     :drawing => paint_drawing(pen, show.circus.poster)
     :trim => backdrop.paint_trim(pen, show.billing)
     :troupe => paint_live(pen)
+    :pick => if show.picked is some(vessel) {
+      paint_highlight(pen, vessels_of(show.circus.poster)[vessel])
+    }
   }
 }
 
@@ -33,6 +37,7 @@ fn version_of(layer: Layer) -> Text {
     :trim => show.billing
     :drawing => "{show.circus.edition}"
     :troupe => "{show.frame_number}"
+    :pick => if show.picked is some(vessel) { "{vessel} {show.revision}" } else { "" }
   }
 }
 
@@ -55,12 +60,12 @@ fn keep_painted(canvas: HTMLCanvasElement, layer: Layer) {
 }
 
 // A crowded drawing is slow to paint, so its color is brought up to date less often. A vessel
-// that's added or taken away still shows at once.
+// that's added, retouched or taken away still shows at once.
 fn rest() {
-  vessels = show.vessel_count
+  revision = show.revision
   for _ in 0..show.circus.poster.strokes.sum(stroke => stroke.dabs.size) / dabs_a_frame {
     _ = await Window.next_frame()
-    if show.vessel_count != vessels { return }
+    if show.revision != revision { return }
   }
 }
 

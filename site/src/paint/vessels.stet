@@ -13,7 +13,7 @@ const solid_tone = 370.0
 pub data Vessel { pigment: Pigment, points: List<Point>, widths: List<F64>, tones: List<Int> }
 
 // Segments that look alike, and so can be painted as one line.
-data Run { pigment: Pigment, points: List<Point>, width: F64, tone: Int }
+pub data Run { pigment: Pigment, points: List<Point>, width: F64, tone: Int }
 
 pub table rgb_of(pigment: Pigment) -> (F64, F64, F64) {
   :crimson => (204, 24, 46)
@@ -101,7 +101,7 @@ pub fn paint_vessels(pen: Pen, vessels: [Vessel]) {
   }
 }
 
-fn runs_of(vessel: Vessel) -> List<Run> {
+pub fn runs_of(vessel: Vessel) -> List<Run> {
   var runs = List<Run>()
   for i, tone in vessel.tones {
     width = (vessel.widths[i] * 2.0).round() / 2.0

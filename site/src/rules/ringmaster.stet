@@ -37,6 +37,14 @@ pub fn on_drawing(poster: Poster, added: Int) -> Text {
   "That {gauge} gets {percent(flow)} of the traffic. {verdict}"
 }
 
+// As in "a plum highway with 88%".
+pub fn describe(poster: Poster, vessel: Int) -> Text {
+  stroke = poster.strokes[vessel]
+  article = if stroke.pigment == :orange { "an" } else { "a" }
+  share = percent(poster.circuit.vessel_flows()[vessel])
+  "{article} {stroke.pigment.name} {stroke.gauge().name} with {share}"
+}
+
 fn percent(flow: Int) -> Text {
   one = whole_flow / 100
   if 0 < flow < one { return "under 1%" }

@@ -1,0 +1,47 @@
+// The controls that pick a vessel and retouch it.
+import ./rules/picking { busiest, neighbor }
+import ./rules/ringmaster
+import ./show
+
+live can_pick = show.is_retouching and show.vessel_count > 0
+
+fn step_by(step: Int) { show.pick(neighbor(show.picked, step, show.vessel_count)) }
+
+fn pick_busiest() {
+  show.pick(busiest(show.circus.poster.circuit.vessel_flows()))
+}
+
+pub view Retouching() {
+  <h2>
+    <label>
+      <input
+        type="checkbox"
+        role="switch"
+        checked={show.is_retouching}
+        on.change={show.set_retouching(checked)}
+      />
+      "Retouch"
+    </label>
+  </h2>
+  <div class="buttons" role="group" aria-label="Pick a vessel">
+    <button disabled={not @can_pick} on.click={step_by(-1)}>"Previous"</button>
+    <button disabled={not @can_pick} on.click={pick_busiest()}>"Busiest"</button>
+    <button disabled={not @can_pick} on.click={step_by(1)}>"Next"</button>
+  </div>
+  <Picked/>
+}
+
+view Picked() {
+  <p class="picked" aria-live="polite" aria-atomic="true">
+    if show.picked is some(vessel) {
+      <strong>"Vessel {vessel + 1} of {show.vessel_count}:"</strong>
+      " {ringmaster.describe(show.circus.poster, vessel)}"
+    } else if show.vessel_count == 0 {
+      "There's no vessel to pick yet."
+    } else if show.is_retouching {
+      "No vessel is picked. Click one on the poster."
+    } else {
+      "Switch on to pick a vessel and correct it."
+    }
+  </p>
+}
