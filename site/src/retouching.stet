@@ -1,5 +1,7 @@
 // The controls that pick a vessel and retouch it.
+import ./hand
 import ./rules/picking { busiest, neighbor }
+import ./rules/retouch { Retouch }
 import ./rules/ringmaster
 import ./show
 
@@ -29,6 +31,16 @@ pub view Retouching() {
     <button disabled={not @can_pick} on.click={step_by(1)}>"Next"</button>
   </div>
   <Picked/>
+  <div class="buttons" role="group" aria-label="Change the picked vessel">
+    <Tool label="Squeeze" how={:squeeze}/>
+    <Tool label="Widen" how={:widen}/>
+    <Tool label="Re-ink" how={:reink(hand.pigment)}/>
+    <Tool label="Remove" how={:remove}/>
+  </div>
+}
+
+view Tool(label: Str, how: Retouch) {
+  <button disabled={not show.can_retouch(how)} on.click={show.retouch_picked(how)}>{label}</button>
 }
 
 view Picked() {

@@ -1,9 +1,10 @@
 import json
 import test_tabs { BrowserTab, TestColor, becomes_true, css, wait }
 import ./gestures {
-  announcement, click_at, color_on, draw_line, open_circus, scale_of, vessel_count,
+  announcement, click_at, color_on, draw_line, open_circus, scale_of, uninked, vessel_count,
 }
 import ./rules/acts { Act }
+import ./rules/ringmaster
 import ./rules/samples { line }
 import ./rules/stroke { Stroke }
 
@@ -92,4 +93,113 @@ test "a pick ends for good with Escape, the switch, its vessel's going, or anoth
 
   wait(400ms)
   expect readout(tab) == unpicked and color_on(tab, "pick", 250, 308.7).a == 0
+}
+
+const pickers: List<Text> = ["Previous", "Busiest", "Next"]
+const tools: List<Text> = ["Squeeze", "Widen", "Re-ink", "Remove"]
+
+test "the buttons wait for Retouch, for a vessel and for a pick" {
+  tab = open_with([])
+  click_at(tab, 200, 300)
+  expect (pickers + tools).all(it => tab.is_disabled(it))
+  expect readout(tab) == "There's no vessel to pick yet."
+  tab.click("Seal")
+  expect pickers.all(it => tab.is_enabled(it)) and tools.all(it => tab.is_disabled(it))
+  tab.click("Next")
+  expect tools.all(it => tab.is_enabled(it))
+  tab.click("Retouch")
+  expect (pickers + tools).all(it => tab.is_disabled(it))
+}
+
+test "Busiest finds the shortcut, which is squeezed to a hairline and widened back" {
+  set_time_limit(120s)
+  tab = open_circus()
+  click_all(tab, ["Lion", "Fat shortcut", "Retouch", "Busiest"])
+  first = "Vessel 37 of 37: a plum highway with 88%"
+  expect readout(tab) == first and tab.is_disabled("Widen")
+  for share in ["highway with 75%", "highway with 55%", "lane with 34%"] {
+    tab.click("Squeeze")
+    expect readout(tab) == "Vessel 37 of 37: a plum {share}"
+  }
+
+  expect announcement(tab) == "Squeezed! Vessel 37 is 3 notches in: a plum lane with 34%."
+  for _ in 3..12 { tab.click("Squeeze") }
+  expect readout(tab).ends_with("a plum hairline with under 1%") and tab.is_disabled("Squeeze")
+  for _ in 0..12 { tab.click("Widen") }
+  expect readout(tab) == first and announcement(tab).starts_with("Widened! Vessel 37 is back as")
+  tab.click("Next")
+  expect readout(tab).starts_with("Vessel 1 of 37:")
+}
+
+test "Remove reels in just the picked vessel, and a pick keeps to its own through Undo and Redo" {
+  set_time_limit(120s)
+  tab = open_with(Act.shortcut.strokes() + Act.lion.strokes())
+  click_all(tab, ["Pause", "Next"])
+  plum = color_on(tab, "drawing", 548, 242)
+  tab.click("Remove")
+  expect vessel_count(tab) == 36 and readout(tab) == unpicked
+  expect announcement(tab) == "Vessel 1 is removed! Reeled in, with 0 passengers sent home."
+  expect color_on(tab, "drawing", 548, 242).a == 0 and color_on(tab, "troupe", 548, 242).a == 255
+
+  click_all(tab, ["Next", "Undo"])
+  expect readout(tab).starts_with("Vessel 2 of 37:") and color_on(tab, "drawing", 548, 242) == plum
+  tab.click("Redo")
+  expect readout(tab).starts_with("Vessel 1 of 36:") and color_on(tab, "troupe", 548, 242).a == 255
+}
+
+test "a re-inked vessel is bare until cells turn it gold, and picking is no Undo step" {
+  set_time_limit(120s)
+  back = Act.seal.strokes()[0].dabs[30].at
+  tab = open_with(Act.seal.strokes())
+  click_all(tab, ["Pause", "Next", "Gold"])
+  cobalt = color_on(tab, "drawing", back.x, back.y)
+  picked = readout(tab)
+  tab.click("Re-ink")
+  expect color_on(tab, "drawing", back.x, back.y) == uninked and tab.is_disabled("Re-ink")
+  expect readout(tab) == picked.replace("cobalt", "gold")
+  expect announcement(tab) == "Re-inked! Vessel 1 is bare until my troupe brings the gold."
+
+  tab.click("Undo")
+  expect color_on(tab, "drawing", back.x, back.y) == cobalt and readout(tab) == picked
+  click_all(tab, ["Next", "Redo", "Play"])
+  gold = TestColor { r: 236, g: 164, b: 10, a: 255 }
+  expect becomes_true(30s, () => color_on(tab, "drawing", back.x, back.y) == gold)
+}
+
+test "a retouched Seal is still whole, and a removed vessel leaves just the room to bring it back" {
+  set_time_limit(120s)
+  dashes = List.filled_by(186, i => {
+    (x, y) = (F64(60 + i % 7 * 50), F64(180 + i / 7 * 22))
+    line(x, y, x + 20.0, y, width: 3.0)
+  })
+
+  tab = open_with(Act.seal.strokes() + dashes)
+  click_all(tab, ["Next", "Squeeze", "Squeeze", "Squeeze", "Squeeze", "Next", "Re-ink"])
+  expect tab.is_disabled("Seal")
+  tab.reload()
+  expect tab.is_disabled("Seal")
+  click_all(tab, ["Retouch", "Next", "Next", "Next", "Remove", "Seal", "Previous"])
+  for vessel in [
+    "200 of 200: a cobalt lane",
+    "1 of 200: a cobalt hairline",
+    "2 of 200: a crimson",
+  ] {
+    expect readout(tab).starts_with("Vessel {vessel}") and tab.is_disabled("Seal")
+    tab.click("Next")
+  }
+}
+
+test "tabs share a retouch, and one that slept through it catches up and skips its own" {
+  set_time_limit(120s)
+  (first, awake) = (open_with(Act.seal.strokes()), open_circus())
+  click_all(first, ["Next", "Next", "Remove"])
+  expect vessel_count(awake) == 13
+  theirs = first.stored(:unsent, "poster") else panic("it was saved")
+
+  asleep = open_circus(browser: "other")
+  click_all(asleep, ["Seal", "Retouch", "Next", "Next", "Next", "Next", "Next"])
+  asleep.store(:unsent, "poster", theirs, is_heard: false)
+  asleep.click(each("Remove", "Squeeze"))
+  expect vessel_count(asleep) == 13 and readout(asleep) == unpicked
+  expect announcement(asleep) == ringmaster.caught_up and asleep.stored(:unsent, "poster") == theirs
 }

@@ -8,6 +8,7 @@ import ./rules/circus { Circus }
 import ./rules/picking { vessel_near }
 import ./rules/point { Point }
 import ./rules/poster { Change }
+import ./rules/retouch { Retouch }
 import ./rules/ringmaster
 import ./rules/stroke { Stroke, are_soundly_pinned, fit_on_a_poster }
 
@@ -117,6 +118,14 @@ fn add(take strokes: List<Stroke>) {
   }
 }
 
+pub fn can_retouch(how: Retouch) -> Bool {
+  @picked is some(vessel) and how.would_change(@circus.poster.strokes[vessel])
+}
+
+pub fn retouch_picked(how: Retouch) {
+  if @picked is some(vessel) and can_retouch(how) { apply(:retouch(vessel, how)) }
+}
+
 pub fn undo() {
   if @circus.poster.can_undo() { apply(:undo) }
 }
@@ -149,17 +158,13 @@ fn apply(change: Change) {
   @revision += 1
   @saved.set(Saved { strokes: @circus.poster.strokes })
   if @picked is none { pick(none) }
-  added = @vessel_count - vessels.size
-  if added < 0 {
-    @reel = Reel { vessels: vessels[@vessel_count..] }
-    say(ringmaster.on_reeling_in(@circus.troupe.parachutes() - parachutes))
-  } else {
-    @reel = none
-    @remark = if change is :draw(_) {
-      ringmaster.on_drawing(@circus.poster, added)
-    } else {
-      ringmaster.encore
-    }
+  gone = vessels.filter(vessel => not @circus.poster.circuit.layouts.any(it => it.id == vessel.id))
+  @reel = if gone.is_empty() { none } else { Reel { vessels: gone } }
+  passengers = @circus.troupe.parachutes() - parachutes
+  @remark = match change {
+    :draw(strokes) => ringmaster.on_drawing(@circus.poster, strokes.size)
+    :retouch(vessel, how) => ringmaster.on_retouching(@circus.poster, vessel, how, passengers)
+    else => if gone.is_empty() { ringmaster.encore } else { ringmaster.on_reeling_in(passengers) }
   }
 }
 

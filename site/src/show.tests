@@ -464,3 +464,20 @@ test "a crowded poster catches up with color that changed during a rest, and Red
   tab.click("Redo")
   expect cross_section(tab) == drained
 }
+
+test "a crowded poster shows each retouch and its Undo at once, even while paused" {
+  set_time_limit(120s)
+  tab = open_crowded()
+  for button in ["Pause", "Retouch", "Next", "Teal"] { tab.click(button) }
+  var seen = List<List<TestColor>>()
+  for button in ["Widen", "Widen", "Re-ink"] {
+    seen.push(cross_section(tab))
+    tab.click(button)
+    expect not seen.has(cross_section(tab))
+  }
+
+  while seen.pop() is some(earlier) {
+    tab.click("Undo")
+    expect cross_section(tab) == earlier
+  }
+}

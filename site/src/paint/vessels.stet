@@ -10,7 +10,14 @@ import ./pen { Pen, line, outline, scatter }
 // At this tone a vessel is solid color. Deeper tones only spread further over the paper.
 const solid_tone = 370.0
 
-pub data Vessel { pigment: Pigment, points: List<Point>, widths: List<F64>, tones: List<Int> }
+pub data Vessel {
+  // The stroke in hand has none yet.
+  id: Size? = none,
+  pigment: Pigment,
+  points: List<Point>,
+  widths: List<F64>,
+  tones: List<Int>,
+}
 
 // Segments that look alike, and so can be painted as one line.
 pub data Run { pigment: Pigment, points: List<Point>, width: F64, tone: Int }
@@ -46,6 +53,7 @@ pub fn vessels_of(poster: Poster) -> List<Vessel> {
   for i, channel in poster.circuit.channels {
     :vessel(pigment) = channel.kind else continue
     vessels.push(Vessel {
+      id: channel.owner,
       pigment,
       points: channel.points,
       widths: channel.widths,

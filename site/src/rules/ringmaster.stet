@@ -1,5 +1,6 @@
 // What the ringmaster says about each change to the poster.
 import ./poster { Poster }
+import ./retouch { Retouch }
 import ./traffic { whole_flow }
 
 pub const welcome = "Roll up! Draw on the poster, and my troupe will bring the color."
@@ -35,6 +36,24 @@ pub fn on_drawing(poster: Poster, added: Int) -> Text {
   }
 
   "That {gauge} gets {percent(flow)} of the traffic. {verdict}"
+}
+
+// This takes the poster as it is afterward.
+pub fn on_retouching(poster: Poster, vessel: Int, how: Retouch, passengers: Int) -> Text {
+  name = "Vessel {vessel + 1}"
+  match how {
+    :squeeze | :widen => {
+      cry = if how is :squeeze { "Squeezed!" } else { "Widened!" }
+      "{cry} {name} is {girth(poster.strokes[vessel].notches)}: {describe(poster, vessel)}."
+    }
+    :reink(pigment) => "Re-inked! {name} is bare until my troupe brings the {pigment.name}."
+    :remove => "{name} is removed! {on_reeling_in(passengers)}"
+  }
+}
+
+fn girth(notches: Int) -> Text {
+  if notches == 0 { return "back as it was drawn" }
+  "{notches.abs().with_noun("notch", "notches")} {if notches < 0 { "in" } else { "out" }}"
 }
 
 // As in "a plum highway with 88%".
