@@ -157,7 +157,7 @@ body {
 .printer button { width: 100%; }
 
 /* In a short window the panel scrolls past, and the poster stays in view. */
-@media (max-height: 640px) and (min-width: 641px) {
+@media (max-height: 780px) and (min-width: 641px) and (orientation: landscape) {
   .poster { position: sticky; top: 16px; align-self: start; }
 }
 

@@ -1,4 +1,4 @@
-import test_tabs { BrowserTab, TestColor, css, wait }
+import test_tabs { BrowserTab, TestColor, css, open_blank_tab, wait }
 import ./gestures { announcement, color_on, draw_line, open_circus, vessel_count }
 
 with test_tabs
@@ -11,6 +11,24 @@ test "the poster fits the window, and is painted again when that's resized" {
     poster = tab.bounding_box(css(".poster"))
     expect poster.y + poster.height <= F64(height) and not tab.overflows_horizontally(css("html"))
     expect color_on(tab, "trim", 1194.0, 450.0) == TestColor { r: 200, g: 32, b: 47, a: 255 }
+  }
+}
+
+test "the poster, the inks and the controls for retouching are in view together" {
+  (width, is_touched) = each((1280, false), (1280, true), (390, true))
+  tab = open_blank_tab()
+  if is_touched { tab.add_touch_screen() }
+  tab.visit("/")
+  tab.set_frame_rate(5)
+  tab.resize(width, 800)
+  draw_line(tab, 100, 300, 300, 200ms)
+  for control in ["Retouch", "Busiest", "Teal", "Re-ink"] { tab.tap(control) }
+  expect tab.texts(css(".picked")) == ["Vessel 1 of 1: a teal hairline with 100%"]
+  for part in [".poster", ".retouching", ".inks"] {
+    box = tab.bounding_box(css(part))
+    expect box.y >= 0.0
+      and box.y + box.height <= 800.0
+      and not tab.overflows_horizontally(css(part))
   }
 }
 
