@@ -80,7 +80,7 @@ async function openCircus(send) {
     async click(label) {
       const buttons = `[...document.querySelectorAll("button")]`;
       const button = `${buttons}.find(it => it.textContent === "${label}")`;
-      await waitFor(`${button}?.disabled`, false);
+      await waitFor(`${button}?.matches("[aria-disabled=true]")`, false);
       await run(`${button}.click()`);
     },
     async letter(text) {

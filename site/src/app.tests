@@ -74,6 +74,7 @@ test "each key that works a switch does so once a press, in either direction" {
     ("space", css(".tools button:last-child"), "Play"),
     ("enter", css(".spotlight button"), "Lights up"),
     ("space", css(".spotlight button"), "Lights up"),
+    ("space", css("[role=switch]"), css("[role=switch]:checked")),
     ("space", css(".poster"), css(".nib.down")),
   )
   tab = open_circus()

@@ -1,6 +1,7 @@
 // The controls beside the poster.
 import icons { Icon }
 import widgets/dialog
+import ./button { Button }
 import ./hand
 import ./paint/vessels { rgb_of }
 import ./rules/acts { Act }
@@ -27,9 +28,9 @@ pub view Inks() {
 pub view Acts() {
   <div class="buttons" role="group" aria-label="Ready-made acts">
     for act in Act.all {
-      <button disabled={show.acts_on_stage.has(act)} on.click={show.bring_on(act)}>
+      <Button is_enabled={not show.acts_on_stage.has(act)} on.press={show.bring_on(act)}>
         {act.label}
-      </button>
+      </Button>
     }
   </div>
 }
@@ -52,15 +53,15 @@ fn ask_to_clear() {
 
 pub view Tools() {
   <div class="buttons tools">
-    <button disabled={not show.circus.poster.can_undo()} on.click={show.undo()}>
+    <Button is_enabled={show.circus.poster.can_undo()} on.press={show.undo()}>
       <Icon name={icons.undo_2}/>"Undo"
-    </button>
-    <button disabled={not show.circus.poster.can_redo()} on.click={show.redo()}>
+    </Button>
+    <Button is_enabled={show.circus.poster.can_redo()} on.press={show.redo()}>
       <Icon name={icons.redo_2}/>"Redo"
-    </button>
-    <button disabled={show.vessel_count == 0} on.click={await ask_to_clear()}>
+    </Button>
+    <Button is_enabled={show.vessel_count > 0} on.press={await ask_to_clear()}>
       <Icon name={icons.eraser}/>"Clear"
-    </button>
+    </Button>
     <button class.primary={show.is_paused} on.click={show.toggle_pause()}>
       <Icon name={if show.is_paused { icons.play } else { icons.pause }}/>
       if show.is_paused { "Play" } else { "Pause" }

@@ -1,4 +1,5 @@
 // The controls that pick a vessel and retouch it.
+import ./button { Button }
 import ./hand
 import ./rules/picking { busiest, neighbor }
 import ./rules/retouch { Retouch }
@@ -26,9 +27,9 @@ pub view Retouching() {
     </label>
   </h2>
   <div class="buttons" role="group" aria-label="Pick a vessel">
-    <button disabled={not @can_pick} on.click={step_by(-1)}>"Previous"</button>
-    <button disabled={not @can_pick} on.click={pick_busiest()}>"Busiest"</button>
-    <button disabled={not @can_pick} on.click={step_by(1)}>"Next"</button>
+    <Button is_enabled={@can_pick} on.press={step_by(-1)}>"Previous"</Button>
+    <Button is_enabled={@can_pick} on.press={pick_busiest()}>"Busiest"</Button>
+    <Button is_enabled={@can_pick} on.press={step_by(1)}>"Next"</Button>
   </div>
   <Picked/>
   <div class="buttons" role="group" aria-label="Change the picked vessel">
@@ -40,7 +41,7 @@ pub view Retouching() {
 }
 
 view Tool(label: Str, how: Retouch) {
-  <button disabled={not show.can_retouch(how)} on.click={show.retouch_picked(how)}>{label}</button>
+  <Button is_enabled={show.can_retouch(how)} on.press={show.retouch_picked(how)}>{label}</Button>
 }
 
 view Picked() {

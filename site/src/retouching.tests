@@ -203,3 +203,29 @@ test "tabs share a retouch, and one that slept through it catches up and skips i
   expect vessel_count(asleep) == 13 and readout(asleep) == unpicked
   expect announcement(asleep) == ringmaster.caught_up and asleep.stored(:unsent, "poster") == theirs
 }
+
+test "a button that disables itself keeps the focus, and further presses do nothing" {
+  set_time_limit(120s)
+  tab = open_with([line(100, 300, 400, 300, width: 2.5)])
+  click_all(tab, ["Pause", "Next", "Teal"])
+  for button in tools + ["Undo", "Redo", "Seal"] {
+    tab.focus(button)
+    while tab.is_enabled(button) { tab.press("enter") }
+    before = tab.screen()
+    for key in ["enter", "space"] { tab.press(key) }
+    expect tab.is_focused(button) and tab.screen() == before
+  }
+}
+
+test "the keyboard alone can retouch, and its shortcuts work from the switch" {
+  tab = open_circus()
+  tab.press_in("Fat shortcut", "enter")
+  tab.focus("Pause")
+  for key in ["tab", "space", "tab", "enter", "tab", "tab", "tab", "enter"] { tab.press(key) }
+  expect announcement(tab) == "Squeezed! Vessel 1 is 1 notch in: a plum highway with 100%."
+  tab.press_in("Retouch", "ctrl+z")
+  tab.press("p")
+  expect tab.is_disabled("Widen") and tab.is_visible("Play")
+  tab.press_in("Busiest", "ctrl+z")
+  expect tab.is_disabled("Busiest") and tab.is_focused("Busiest")
+}
