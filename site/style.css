@@ -113,7 +113,17 @@ body {
   text-wrap: balance;
 }
 
-.retouching h2 label { display: flex; align-items: center; gap: 8px; color: inherit; font: inherit; }
+/* The padding gives a finger more to hit, and the margin takes that room back. */
+.retouching h2 label {
+  display: flex;
+  align-items: center;
+  gap: 8px;
+  margin-block: -8px;
+  padding-block: 8px;
+  color: inherit;
+  font: inherit;
+}
+
 .retouching h2 input { margin: 0; font-size: 14px; }
 
 /* There's room for two lines, so that the buttons below don't move. */

@@ -45,7 +45,7 @@ test "a click picks a vessel under the ring, which shows across it but not in th
 
   expect tab.downloads()[0].body == tab.downloads()[1].body
   click_at(tab, 760, 500)
-  expect tab.is_visible("Follow a cell")
+  expect tab.is_visible("While Retouch is on, a click picks a vessel and not a cell.")
   tab.click("Retouch")
   click_at(tab, 760, 500)
   expect tab.is_visible("Lights up")

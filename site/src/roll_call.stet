@@ -42,6 +42,8 @@ view Spotlight() {
       if show.star is some(number) and @star_stop is some(stop) {
         <strong>{stage_name(number)}</strong>
         " {stop.news}, on trip {show.circus.troupe.cells[number].trips + 1}."
+      } else if show.is_retouching {
+        "While Retouch is on, a click picks a vessel and not a cell."
       } else {
         "Pick any cell on the poster, and a spotlight follows its commute."
       }
