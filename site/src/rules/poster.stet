@@ -147,10 +147,12 @@ pub spec fn are_nested(a: [Stroke], b: [Stroke]) -> Bool {
 
 // A channel's number means the same line before and after the last strokes come or go.
 pub proof fn nested_posters_share_channels(a: Poster, b: Poster) {
-  require are_nested(a.strokes, b.strokes)
-  claim are_kept(a.circuit.channels, b.circuit.channels)
-    or are_kept(b.circuit.channels, a.circuit.channels)
+  claim if are_nested(a.strokes, b.strokes) {
+    are_kept(a.circuit.channels, b.circuit.channels)
+      or are_kept(b.circuit.channels, a.circuit.channels)
+  }
 
+  if not are_nested(a.strokes, b.strokes) { return }
   if a.strokes.size <= b.strokes.size {
     prove identical(b.strokes[..a.strokes.size], a.strokes)
     later_strokes_keep_channels(b.strokes, a.strokes.size)
