@@ -41,6 +41,24 @@ pub spec fn Ink.adds_nothing_to(self, earlier: Ink) -> Bool {
   }
 }
 
+// Whether each vessel that has kept its line and its ink has kept its color, and any other is bare.
+pub spec fn Ink.keeps_just(self, earlier: Ink, was: Circuit, now: Circuit) -> Bool {
+  every j, channel in now.channels {
+    @tones.get(j) is some(tones)
+      and if was.channels.any(it => are_inked_alike(it, channel)) {
+        any i, source in was.channels {
+          are_inked_alike(source, channel) and earlier.tones.get(i) == tones
+        }
+      } else {
+        every tone in tones { tone == 0 }
+      }
+  }
+}
+
+spec fn are_inked_alike(a: Channel, b: Channel) -> Bool {
+  a.owner == b.owner and a.kind == b.kind and a.points == b.points
+}
+
 // Bare paper.
 pub fn Ink.new(circuit: Circuit) -> Ink {
   claim result.fits(circuit)
@@ -78,6 +96,9 @@ pub fn Ink.extended_to(self, circuit: Circuit) -> Ink {
 
 // The same color, on a poster that has been retouched. A vessel with a new ink is bare.
 pub fn Ink.carried_over(self, before: Circuit, after: Circuit) -> Ink {
+  claim result.keeps_just(self, before, after)
+  claim if @fits(before) { result.fits(after) }
+
   var ink = Ink(after)
   for number, channel in after.channels {
     source = before.channels.find_where(it => it.is_same_road(channel) and it.kind == channel.kind)

@@ -3,7 +3,7 @@ import ./circuit { Circuit }
 import ./history { History, max_steps }
 import ./ink { Ink }
 import ./plumbing { are_kept, later_strokes_keep_channels }
-import ./retouch { Retouch }
+import ./retouch { Retouch, is_retouched }
 import ./stroke { Stroke }
 import ./troupe { Footprint }
 
@@ -86,7 +86,11 @@ pub spec fn is_changed_by(change: Change, before: Poster, after: Poster) -> Bool
     :draw(strokes) => identical(after.strokes, before.strokes + strokes)
       and after.ink.adds_nothing_to(before.ink)
       and is_new_step(before, after)
-    :retouch(_, _) => is_new_step(before, after)
+    :retouch(vessel, how) => is_retouched(
+      before.strokes, before.circuit.layouts, vessel, how, after.strokes,
+    )
+      and after.ink.keeps_just(before.ink, before.circuit, after.circuit)
+      and is_new_step(before, after)
     :clear => after.strokes.is_empty() and is_new_step(before, after)
     :undo if was.past.is_empty() => identical(after, before)
     :undo => is_taken_off(after, was.past, now.past) and is_put_on(before, was.future, now.future)

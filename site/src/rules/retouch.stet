@@ -15,6 +15,8 @@ pub fn Retouch.would_change(self, stroke: Stroke) -> Bool {
 
 // Every stroke is pinned first, or the later ones would look afresh for something to join.
 pub fn Retouch.applied(self, strokes: [Stroke], layouts: [Layout], vessel: Int) -> List<Stroke> {
+  claim is_retouched(strokes, layouts, vessel, self, result)
+
   var after = pinned(strokes, layouts)
   match self {
     :squeeze => after[vessel].notches -= 1
@@ -24,4 +26,29 @@ pub fn Retouch.applied(self, strokes: [Stroke], layouts: [Layout], vessel: Int) 
   }
 
   after
+}
+
+// Whether just this vessel's stroke has changed, in just this way, and all are pinned as they lay.
+pub spec fn is_retouched(
+  before: [Stroke],
+  layouts: [Layout],
+  vessel: Int,
+  how: Retouch,
+  after: [Stroke],
+) -> Bool {
+  removed = if how is :remove { 1 } else { 0 }
+  turn = match how {
+    :squeeze => -1
+    :widen => 1
+    else => 0
+  }
+
+  0 <= vessel < before.size and after.size == before.size - removed and every j, now in after {
+    i = if j < vessel { j } else { j + removed }
+    layouts.get(i) is some(layout)
+      and identical(now.pinned_to, some(layout))
+      and identical(now.dabs, before[i].dabs)
+      and now.notches == before[i].notches + (if i == vessel { turn } else { 0 })
+      and now.pigment == if i == vessel and how is :reink(ink) { ink } else { before[i].pigment }
+  }
 }
