@@ -1,6 +1,6 @@
 // The circulation of a whole poster: which way the blood runs in each stretch, and how much of it.
 import ./layout { Layout }
-import ./plumbing { Channel, Plumbing }
+import ./plumbing { Channel, Plumbing, are_laid }
 import ./pressure { Pipe, is_ranking, pressures, ranks }
 import ./stroke { Stroke }
 import ./traffic { Link, Traffic, home }
@@ -60,12 +60,13 @@ spec fn leads_through_vessels(
 pub fn Circuit.new(strokes: [Stroke]) -> Circuit {
   claim if strokes.is_empty() { result.is_blank() }
   claim Plumbing(strokes) returns _ and identical(result.channels, Plumbing(strokes).channels)
+  claim are_laid(strokes, result.layouts, result.channels)
 
+  laid = Plumbing(strokes)
   if strokes.is_empty() {
     return Circuit { channels: [], stretches: [], traffic: Traffic([], home), layouts: [] }
   }
 
-  laid = Plumbing(strokes)
   var stretches = cut_at_junctions(laid.channels)
   pipes = stretches.map(stretch => pipe_of(stretch, laid.channels[stretch.channel]))
   levels = pressures(pipes, laid.junction_count)

@@ -62,10 +62,29 @@ pub spec fn is_clear_of(kind: Kind, junction: Int, channels: [Channel]) -> Bool 
   }
 }
 
-// Whether each earlier channel still has its number, its kind and its line.
+// Whether each earlier channel still has its number, kind, owner, line and widths.
 pub spec fn are_kept(earlier: [Channel], later: [Channel]) -> Bool {
   earlier.size <= later.size and every i, channel in earlier {
-    later[i].kind == channel.kind and identical(later[i].points, channel.points)
+    later[i].kind == channel.kind
+      and later[i].owner == channel.owner
+      and identical(later[i].points, channel.points)
+      and identical(later[i].widths, channel.widths)
+  }
+}
+
+// A vessel follows from its own stroke and layout, whatever else is on the poster.
+pub spec fn Channel.is_made_from(self, stroke: Stroke, layout: Layout) -> Bool {
+  @kind == :vessel(stroke.pigment)
+    and @owner == layout.id
+    and identical(@points, stroke.line(layout))
+    and identical(@widths, stroke.widths())
+}
+
+// Whether each stroke has a vessel, and is laid as it was pinned, if it was.
+pub spec fn are_laid(strokes: [Stroke], layouts: [Layout], channels: [Channel]) -> Bool {
+  layouts.size == strokes.size and every i, stroke in strokes {
+    (if stroke.pinned_to is some(pinned) { identical(layouts[i], pinned) })
+      and any channel in channels { channel.is_made_from(stroke, layouts[i]) }
   }
 }
 
@@ -94,6 +113,9 @@ type Hookup = from_cannon | to_vein | onto(Spot)
 
 // A stroke only ever adds channels at the end of the list, so earlier ones keep their numbers.
 pub fn Plumbing.new(strokes: [Stroke]) -> Plumbing {
+  claim if strokes.is_empty() { result.channels.is_empty() }
+  claim are_laid(strokes, result.layouts, result.channels)
+
   var plumbing = Plumbing {}
   if strokes.is_empty() { return plumbing }
 
@@ -135,19 +157,23 @@ fn half_ring(side: F64) -> List<Point> {
 
 fn Plumbing.add_vessel(edit self, stroke: Stroke) {
   claim are_kept(old @channels, @channels)
+  claim @layouts.last() is some(newest)
+    and identical(@layouts[..@layouts.size - 1], old @layouts)
+    and (if stroke.pinned_to is some(pinned) { identical(newest, pinned) })
+    and @channels.last() is some(vessel)
+    and vessel.is_made_from(stroke, newest)
 
-  drawn = stroke.dabs.map(dab => dab.at)
-  last = drawn.size - 1
+  last = stroke.dabs.size - 1
   (start, end) = match stroke.pinned_to {
     some(pinned) => (
       @hookup_of(pinned.start, pinned.starts_upstream),
       @hookup_of(pinned.end, not pinned.starts_upstream),
     )
-    none => @hookups(@vessel_near(drawn[0]), @vessel_near(drawn[last]))
+    none => @hookups(@vessel_near(stroke.dabs[0].at), @vessel_near(stroke.dabs[last].at))
   }
 
   layout = stroke.pinned_to else @layout_of(start, end)
-  points = layout.bent(drawn)
+  points = stroke.line(layout)
   from = @connect(start, points[0], layout.id)
   to = @connect(end, points[last], layout.id)
   widths = stroke.widths()

@@ -89,6 +89,7 @@ pub spec fn is_changed_by(change: Change, before: Poster, after: Poster) -> Bool
     :retouch(vessel, how) => is_retouched(
       before.strokes, before.circuit.layouts, vessel, how, after.strokes,
     )
+      and moves_nothing(before.circuit, after.circuit, vessel, how)
       and after.ink.keeps_just(before.ink, before.circuit, after.circuit)
       and is_new_step(before, after)
     :clear => after.strokes.is_empty() and is_new_step(before, after)
@@ -96,6 +97,23 @@ pub spec fn is_changed_by(change: Change, before: Poster, after: Poster) -> Bool
     :undo => is_taken_off(after, was.past, now.past) and is_put_on(before, was.future, now.future)
     :redo if was.future.is_empty() => identical(after, before)
     :redo => is_taken_off(after, was.future, now.future) and is_put_on(before, was.past, now.past)
+  }
+}
+
+// Whether each vessel that wasn't removed has the line and the joints that it had. All but the
+// retouched one have their ink and their widths too.
+spec fn moves_nothing(was: Circuit, now: Circuit, vessel: Int, how: Retouch) -> Bool {
+  every i, layout in was.layouts {
+    j = if how is :remove and i > vessel { i - 1 } else { i }
+    if i != vessel or how is not :remove {
+      identical(now.layouts.get(j), some(layout)) and any a in was.channels {
+        a.is_vessel(layout.id) and any b in now.channels {
+          b.is_vessel(layout.id)
+            and identical(b.points, a.points)
+            and (i == vessel or (b.kind == a.kind and identical(b.widths, a.widths)))
+        }
+      }
+    }
   }
 }
 

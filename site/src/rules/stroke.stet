@@ -54,6 +54,8 @@ pub fn gauge_of(width: F64) -> Gauge {
   if width < 4.5 { :hairline } else if width < 16.0 { :lane } else { :highway }
 }
 
+pub fn Stroke.line(self, layout: Layout) -> List<Point> { layout.bent(@dabs.map(dab => dab.at)) }
+
 // The present width at each dab.
 pub fn Stroke.widths(self) -> List<F64> {
   factor = notch_ratio.powi(@notches.abs())
