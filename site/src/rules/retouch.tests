@@ -235,7 +235,11 @@ fn meetings(circus: Circus) -> List<List<(Int, Int)>> {
 
 fn expect_the_rest_untouched(before: Circus, after: Circus, vessel: Int, how: Retouch) {
   var lines = vessels(before).map(it => it.points), color = tones(before), met = meetings(before)
-  if how is :reink(_) { color[vessel].fill(0) }
+  if how is :reink(_) {
+    color[vessel].fill(0)
+    expect after.poster.circuit.traffic == before.poster.circuit.traffic
+  }
+
   if how is :remove {
     id = before.poster.circuit.layouts[vessel].id
     _ = lines.remove(vessel)

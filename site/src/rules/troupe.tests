@@ -1,3 +1,4 @@
+import ./retouch { Retouch }
 import ./samples { Board, Doodle, line, strokes_of }
 import ./stroke
 
@@ -70,6 +71,13 @@ test "nobody is stranded, whatever is drawn or taken away" (doodles: [Doodle; 5]
   // The other boards have far longer strokes, and the slowest cell passes 9.75 dabs a second.
   walk = if board == :grid { 0 } else { left.sum(stroke => stroke.dabs.size) / 10 }
   expect seconds_to_get_home(Circuit(strokes), Circuit(left), 80 + walk) is not none
+}
+
+test "nobody is stranded, whichever vessel is removed" (doodles: [Doodle; 5], pick: u8) {
+  strokes = [crossbar, line(900, 300, 1000, 300)] + strokes_of(doodles, :grid)
+  before = Circuit(strokes)
+  left = Retouch.remove.applied(strokes, before.layouts, Int(pick) % strokes.size)
+  expect seconds_to_get_home(before, Circuit(left), 80) is not none
 }
 
 test "a cell that takes the long way round the border is slow, but gets home" {
