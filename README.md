@@ -53,7 +53,13 @@ and there's nothing to redo. A poster holds 200 strokes, or about 60 times its o
 - Where several vessels meet, the later ones are joined to the oldest. So removing the oldest parts
   them all, and removing another leaves the rest joined.
 - Each retouch is one Undo step, and is saved and shared as a stroke is. An act's vessel counts as
-  present until it's removed.
+  present until it's removed. After a reload, Undo takes off the newest remaining vessel, and leaves
+  the rest as retouched.
+- A disabled button keeps the keyboard's focus, and Tab still stops at it.
+
+**A question for the owner:** is Busiest's idea of a tie right? Rounding leaves equal vessels a few
+parts in 100,000 apart, so shares within 0.005 of a point of the largest tie with it. Shares that merely
+print alike, such as two that are "under 1%", don't.
 
 ## What a crash can still lose
 
@@ -82,9 +88,11 @@ The proofs cover calls that return. That nothing panics is only tested.
 | The number of cells never changes. | There are always 200, and the counts for the four stages add up to that. | That the page shows those counts. |
 | Whatever enters a junction leaves it. | The flow into each junction equals the flow out, exactly, and all that leaves the cannon comes home. A moving cell gets on the roads only at the cannon, goes from a stretch only to one that leaves the junction at its end, and gets off only at home. It enters each stretch at its start, and leaves at its end. | That the junctions are where the lines meet, that the flow divides by width and length as it would in real pipes, that the cells divide as the flow does, and that every cell does get home. That each junction has a way out is checked whenever the flow is worked out. |
 | Every round trip goes right heart, lungs, left heart, drawing. | As time passes, a cell stays in its stage and chamber, or goes to the next. It leaves the cannon only on a flight, leaves a flight only for a vessel, and gets home only by a vein, though it may pass from a vein into another vessel first. Changing the poster changes no cell's stage, and swaps no road under a cell. | That each stroke makes one vessel, where it was drawn, and that the spotlight shows the chambers. |
-| The cells carry all the color. | As time passes, a tone deepens only where a cell has just passed. Drawing adds no color. Every tone is from 0 to 1,000, and there's one for each segment of each vessel, and none for a flight or a vein. | That a passing cell does deepen the tone, that it settles or fades to what its traffic keeps up, and that the cell is painted where it inks. |
-| Undo restores the earlier flow and color exactly. | Undoing a step leaves the strokes, flow and ink identical to what they were just before it. That holds after any drawing, clearing, Undo, Redo and waiting in between, as long as the step has stayed among the last 1,000. Redo likewise brings back what was there just before its Undo. A reopened poster is undone a stroke at a time, to the settled color. A cell gets a parachute just if no stretch is left under it, and no other cell is moved. | That only the removed roads lose their stretches, that parachutes land, that the buttons and keys make those changes, that the strokes are saved, and that the same ink paints the same pixels, even on a crowded poster. |
-| An act's button never gives a second copy of a vessel. | An act counts as whole just if each of its strokes is on the poster. The strokes picked to make it whole are its own, include every one that's missing, and include none that's there. | That they come once each and in the act's order, that the button adds those or none, and that it goes by what other tabs have saved. |
+| The cells carry all the color. | As time passes, a tone deepens only where a cell has just passed. Drawing adds no color. Nor does a retouch: a vessel with the same line and ink keeps its tones, and any other is bare. Every tone is from 0 to 1,000, and there's one for each segment of each vessel, and none for a flight or a vein. | That a passing cell does deepen the tone, that it settles or fades to what its traffic keeps up, and that the cell is painted where it inks. |
+| Undo restores the earlier flow and color exactly. | Undoing a step leaves the strokes, flow and ink identical to what they were just before it. That holds after any drawing, retouching, clearing, Undo, Redo and waiting in between, as long as the step has stayed among the last 1,000. Redo likewise brings back what was there just before its Undo. A reopened poster is undone a stroke at a time, to the settled color. A cell gets a parachute just if no stretch of its road is left under it, and any other keeps its place along its road. A road is the same if it has the same kind and line, and belongs to the same vessel. | That only removed or relaid roads lose their stretches, that parachutes land, that the buttons and keys make those changes, that the strokes are saved, and that the same ink paints the same pixels, even on a crowded poster. |
+| An act's button never gives a second copy of a vessel. | An act counts as whole just if each of its strokes is on the poster, in any ink and at any notch. The strokes picked to make it whole are its own, include every one that's missing, and include none that's there. | That they come once each and in the act's order, that the button adds those or none, and that it goes by what other tabs have saved. |
+| Retouching one vessel never moves another, or makes or breaks a junction between others. | A retouch changes just its own vessel's notch or ink, or removes just that vessel. Every vessel that's left has the very same line, and the same record of where its ends are joined and which is upstream. The others keep their ink and widths too. | That the junctions follow those records, that freed ends come loose, that a reload changes none of this, that a notch gives the right widths, and that no cell is painted elsewhere. |
+| Busiest picks the largest share. | Of the flows that it's given, it picks the newest that's within 0.005 of a point of the largest. | That those are the vessels' shares, all other picking, and how long a pick lasts. |
 
 - The seats count as the queue for the right heart, and the roll call counts flights, veins and
   parachutes as part of the drawing. A blank poster has no round trips, so the cells wait.
@@ -108,6 +116,11 @@ The proofs cover calls that return. That nothing panics is only tested.
 - A poster or a banner that an earlier version saved opens as it is, even on a full device, until a
   change to it has been saved. From then on the older save is ignored, even if the later one is
   damaged, and so is whatever a tab that still runs that version saves.
+- A tab that still runs a version from before Retouch shows the drawn widths and joins the strokes
+  afresh. If it then saves a change, the notches and the kept junctions are lost, so reload it first.
+
+A stroke's line and junctions follow from what its ends touch, until a retouch pins every stroke to
+how it lies (rules/layout.stet). The pins are saved with the strokes.
 
 The proofs stop at `Circus`, in rules/circus.stet, whose three methods are the page's only way to
 change the poster or the troupe. rules/undoing.stet has the proofs about runs of steps. Of the page
