@@ -86,12 +86,10 @@ pub spec fn is_changed_by(change: Change, before: Poster, after: Poster) -> Bool
     :draw(strokes) => identical(after.strokes, before.strokes + strokes)
       and after.ink.adds_nothing_to(before.ink)
       and is_new_step(before, after)
-    :retouch(vessel, how) => is_retouched(
-      before.strokes, before.circuit.layouts, vessel, how, after.strokes,
-    )
+    :retouch(vessel, how) => is_new_step(before, after)
+      and is_retouched(before.strokes, before.circuit.layouts, vessel, how, after.strokes)
       and moves_nothing(before.circuit, after.circuit, vessel, how)
       and after.ink.keeps_just(before.ink, before.circuit, after.circuit)
-      and is_new_step(before, after)
     :clear => after.strokes.is_empty() and is_new_step(before, after)
     :undo if was.past.is_empty() => identical(after, before)
     :undo => is_taken_off(after, was.past, now.past) and is_put_on(before, was.future, now.future)
