@@ -40,6 +40,8 @@ and there's nothing to redo. A poster holds 200 strokes, or about 60 times its o
 - **Busiest** picks the largest share, which is the flow in a vessel's busiest stretch. All ties go
   to the newest. **Previous** and **Next** go round in drawing order. With nothing picked, they start
   from the last and the first. All three need Retouch on.
+- Shares within 0.005 of a point of the largest tie with it, since rounding leaves equal vessels a few
+  parts in 100,000 apart. Shares that merely print alike, such as two that are "under 1%", don't tie.
 - **The pick** is highlighted over everything, but not in the saved picture. It's no Undo step, and
   stays with its vessel until that leaves the poster, Escape is pressed, Retouch goes off, or another
   tab changes the poster.
@@ -57,9 +59,20 @@ and there's nothing to redo. A poster holds 200 strokes, or about 60 times its o
   the rest as retouched.
 - A disabled button keeps the keyboard's focus, and Tab still stops at it.
 
-**A question for the owner:** is Busiest's idea of a tie right? Rounding leaves equal vessels a few
-parts in 100,000 apart, so shares within 0.005 of a point of the largest tie with it. Shares that merely
-print alike, such as two that are "under 1%", don't.
+## Hurrying
+
+- **Hurry** (H) runs the show fast until the poster has the color that a reload would show, and then
+  the ringmaster says so. The cells still bring that color, so they move on and count their trips,
+  even if the show is paused.
+- Afterward the show is paused, or playing at its usual pace, as it was before. The pick and the
+  spotlight stay with their vessel and cell. Retouch may be on or off.
+- Hurry is disabled just when no color is left to arrive or fade, so it also goes dim if you wait.
+  The ringmaster doesn't remark on that.
+- Escape, switching Pause, or any change to the poster, even another tab's, calls off a Hurry that
+  isn't over. The color stays as far as it got. New words on the banner, a refused stroke and a second
+  press don't call it off.
+- H presses it once, however long it's held, except in the banner's field.
+- It's no Undo step, and leaves Redo available. It saves nothing, and other tabs don't notice it.
 
 ## What a crash can still lose
 
