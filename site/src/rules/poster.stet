@@ -39,6 +39,16 @@ pub fn Poster.new(strokes: [Stroke]) -> Poster {
 pub fn Poster.can_undo(self) -> Bool { not @history.past.is_empty() }
 pub fn Poster.can_redo(self) -> Bool { not @history.future.is_empty() }
 
+// Whether no color is left to arrive or fade.
+pub fn Poster.is_settled(self) -> Bool {
+  claim result == @looks_reloaded()
+
+  @ink.tones == Ink.settled(@circuit).tones
+}
+
+// Whether each tone is what it would be if the same strokes were opened afresh.
+pub spec fn Poster.looks_reloaded(self) -> Bool { @ink.tones == Poster(@strokes).ink.tones }
+
 pub fn Poster.apply(edit self, change: Change) {
   claim is_changed_by(change, old self, self)
   claim if change is :draw(_) | :clear { are_nested(old @strokes, @strokes) }

@@ -19,6 +19,14 @@ pub fn dashes(count: Size, length: F64, width: F64) -> List<Stroke> {
   })
 }
 
+// 160 upright hairlines, in 20 columns and 8 rows.
+pub fn hatching() -> List<Stroke> {
+  List.filled_by(160, i => {
+    (x, y) = (F64(800 + i % 20 * 16), F64(220 + i / 20 * 76))
+    line(x, y, x, y + 60.0, width: 2.2)
+  })
+}
+
 // Generated strokes run between the twelve pegs of a board, so that they often meet, cross and
 // loop.
 pub type Board = grid | ring | border | both_sides
