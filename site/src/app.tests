@@ -14,7 +14,7 @@ test "the poster fits the window, and is painted again when that's resized" {
   }
 }
 
-test "the poster, the inks and the controls for retouching are in view together" {
+test "the poster, Hurry, the inks and the controls for retouching are in view together" {
   (width, is_touched) = each((1280, false), (1280, true), (390, true))
   tab = open_blank_tab()
   if is_touched { tab.add_touch_screen() }
@@ -22,9 +22,9 @@ test "the poster, the inks and the controls for retouching are in view together"
   tab.set_frame_rate(5)
   tab.resize(width, 800)
   draw_line(tab, 100, 300, 300, 200ms)
-  for control in ["Retouch", "Busiest", "Teal", "Re-ink"] { tab.tap(control) }
+  for control in ["Retouch", "Busiest", "Teal", "Re-ink", "Hurry"] { tab.tap(control) }
   expect tab.texts(css(".picked")) == ["Vessel 1 of 1: a teal hairline with 100%"]
-  for part in [".poster", ".retouching", ".inks"] {
+  for part in [".poster", ".tools", ".retouching", ".inks"] {
     box = tab.bounding_box(css(part))
     expect box.y >= 0.0
       and box.y + box.height <= 800.0

@@ -42,3 +42,9 @@ pub fn vessel_count(tab: BrowserTab) -> Int? {
 }
 
 pub fn announcement(tab: BrowserTab) -> Text { tab.texts(css(".ringmaster"))[0] }
+
+pub fn click_all(tab: BrowserTab, buttons: [Str]) {
+  for button in buttons { tab.click(button) }
+}
+
+pub fn readout(tab: BrowserTab) -> Text { tab.texts(css(".picked"))[0] }

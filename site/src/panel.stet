@@ -62,6 +62,9 @@ pub view Tools() {
     <Button is_enabled={show.vessel_count > 0} on.press={await ask_to_clear()}>
       <Icon name={icons.eraser}/>"Clear"
     </Button>
+    <Button is_enabled={not show.is_settled} on.press={show.start_hurry()}>
+      <Icon name={icons.fast_forward}/>"Hurry"
+    </Button>
     <button class.primary={show.is_paused} on.click={show.toggle_pause()}>
       <Icon name={if show.is_paused { icons.play } else { icons.pause }}/>
       if show.is_paused { "Play" } else { "Pause" }

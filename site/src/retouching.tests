@@ -1,7 +1,8 @@
 import json
 import test_tabs { BrowserTab, TestColor, becomes_true, css, wait }
 import ./gestures {
-  announcement, click_at, color_on, draw_line, open_circus, scale_of, uninked, vessel_count,
+  announcement, click_all, click_at, color_on, draw_line, open_circus, readout, scale_of, uninked,
+  vessel_count,
 }
 import ./rules/acts { Act }
 import ./rules/ringmaster
@@ -22,12 +23,6 @@ fn open_with(strokes: List<Stroke>) -> BrowserTab {
   tab.click("Retouch")
   tab
 }
-
-fn click_all(tab: BrowserTab, buttons: [Str]) {
-  for button in buttons { tab.click(button) }
-}
-
-fn readout(tab: BrowserTab) -> Text { tab.texts(css(".picked"))[0] }
 
 test "a click picks a vessel under the ring, which shows across it but not in the saved picture" {
   set_time_limit(120s)

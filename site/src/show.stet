@@ -5,6 +5,7 @@ import ./paint/vessels { Vessel, vessels_of }
 import ./rules/acts { Act }
 import ./rules/brush { Brush }
 import ./rules/circus { Circus }
+import ./rules/hurry { Hurry }
 import ./rules/picking { vessel_near }
 import ./rules/point { Point }
 import ./rules/poster { Change }
@@ -51,6 +52,10 @@ pub var frame_number = 0
 // This goes up whenever the vessels change, and not just their color.
 pub var revision = 0
 
+// The Hurry that's under way. It runs whether or not the show is paused.
+var rush: Hurry? = none
+pub live is_settled = @circus.poster.is_settled()
+
 // The number of the cell in the spotlight.
 pub var star: Int? = none
 
@@ -74,7 +79,20 @@ pub fn say(words: Str) { @remark = words }
 
 pub fn set_billing(words: Str) { @saved_billing.set(words) }
 
-pub fn toggle_pause() { @is_paused = not @is_paused }
+pub fn toggle_pause() {
+  call_off_hurry()
+  @is_paused = not @is_paused
+}
+
+pub fn start_hurry() {
+  if @is_settled or @rush is not none { return }
+  @rush = Hurry()
+  say(ringmaster.hurrying)
+}
+
+pub fn call_off_hurry() {
+  if @rush.take() is not none { say(ringmaster.called_off) }
+}
 
 pub fn follow(cell: Int?) { @star = cell }
 
@@ -152,6 +170,7 @@ fn apply(change: Change) {
     return
   }
 
+  call_off_hurry()
   vessels = vessels_of(@circus.poster)
   parachutes = @circus.troupe.parachutes()
   @circus.apply(change)
@@ -169,6 +188,7 @@ fn apply(change: Change) {
 }
 
 fn reopen() {
+  call_off_hurry()
   @circus.reopen(if @shows_older { @older.value.strokes } else { @saved.value.strokes })
   @revision += 1
   @reel = none
@@ -184,6 +204,7 @@ task perform {
     last_frame = now
     wind_reel(gap)
     if not @is_paused { run_troupe((gap * @pace).round().to_int_clamped()) }
+    run_hurry()
     @frame_number += 1
   }
 }
@@ -191,6 +212,13 @@ task perform {
 fn wind_reel(milliseconds: F64) {
   if edit @reel is some(reel) { reel.progress += milliseconds / reeling_time }
   if @reel is some(reel) and reel.progress >= 1.0 { @reel = none }
+}
+
+fn run_hurry() {
+  if edit @rush is some(rush) and rush.spurt(edit @circus) {
+    @rush = none
+    say(ringmaster.color_is_in)
+  }
 }
 
 fn run_troupe(milliseconds: Int) {

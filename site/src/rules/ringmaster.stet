@@ -10,6 +10,9 @@ pub const printed = "Hot off the press! Look in your downloads."
 pub const press_jammed = "The press has jammed. This browser couldn't make the picture."
 pub const encore = "Back by popular demand!"
 pub const caught_up = "Hold everything! Another tab has changed the poster, and here it is."
+pub const hurrying = "Hurry, hurry, hurry! My troupe is running for the color."
+pub const color_is_in = "Ta-da! The color is all in, and the poster is ready to save."
+pub const called_off = "As you were! The Hurry is called off."
 
 pub fn on_reeling_in(passengers: Int) -> Text {
   "Reeled in, with {passengers.with_noun("passenger", "passengers")} sent home."
