@@ -1,7 +1,9 @@
+import json
 import test_tabs { BrowserTab, TestColor, becomes_true, css, wait }
 import ./gestures { announcement, click_all, open_circus, readout, scale_of, uninked, vessel_count }
 import ./rules/acts { Act }
 import ./rules/ringmaster
+import ./rules/samples { hatching }
 import ./rules/stroke { Stroke }
 
 with test_tabs
@@ -113,6 +115,23 @@ test "Undo still brings back a partial color after a Hurry, and a Hurry leaves R
   click_all(tab, ["Play", "Hurry"])
   expect finishes_in_time(tab) and tab.is_enabled("Redo")
   expect colors_of(tab, Act.lion.strokes()) != partial
+}
+
+test "a crowded poster shows its settled color within two seconds, and a frame of the news" {
+  set_time_limit(180s)
+  strokes = hatching() + Act.lion.strokes()
+  tab = open_circus()
+  tab.store(:unsent, "poster", "\{\"strokes\":{json.encode(hatching())}}")
+  click_all(tab, ["Lion", "Hurry"])
+  expect becomes_true(1800ms, () => announcement(tab) == ringmaster.color_is_in)
+
+  // Each frame is painted before the show moves on.
+  wait(200ms)
+  hurried = colors_of(tab, strokes)
+  tab.reload()
+  expect vessel_count(tab) == 196
+    and colors_of(tab, strokes) == hurried
+    and not hurried.has(uninked)
 }
 
 test "a Hurry saves nothing, and another tab keeps its pick" {

@@ -60,12 +60,12 @@ fn keep_painted(canvas: HTMLCanvasElement, layer: Layer) {
 }
 
 // A crowded drawing is slow to paint, so its color is brought up to date less often. A vessel
-// that's added, retouched or taken away still shows at once.
+// that's added, retouched or taken away still shows at once, and so does the last of the color.
 fn rest() {
-  revision = show.revision
+  shown = (show.revision, show.is_settled)
   for _ in 0..show.circus.poster.strokes.sum(stroke => stroke.dabs.size) / dabs_a_frame {
     _ = await Window.next_frame()
-    if show.revision != revision { return }
+    if (show.revision, show.is_settled) != shown { return }
   }
 }
 
