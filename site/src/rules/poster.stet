@@ -41,13 +41,10 @@ pub fn Poster.can_redo(self) -> Bool { not @history.future.is_empty() }
 
 // Whether no color is left to arrive or fade.
 pub fn Poster.is_settled(self) -> Bool {
-  claim result == @looks_reloaded()
+  claim if Poster(@strokes) returns reloaded { result == (@ink.tones == reloaded.ink.tones) }
 
   @ink.tones == Ink.settled(@circuit).tones
 }
-
-// Whether each tone is what it would be if the same strokes were opened afresh.
-pub spec fn Poster.looks_reloaded(self) -> Bool { @ink.tones == Poster(@strokes).ink.tones }
 
 pub fn Poster.apply(edit self, change: Change) {
   claim is_changed_by(change, old self, self)

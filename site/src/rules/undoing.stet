@@ -1,17 +1,18 @@
 // Undo and Redo are exact, for the whole circus and over any number of steps. Nothing calls these
 // functions, which are here to be proved.
 import ./circus { Circus }
+import ./hurry { Hurry }
 import ./poster { Change, Poster }
 
 // All that can happen to a circus, short of reopening it.
-pub type Event = change(Change) | wait(milliseconds: Size)
+pub type Event = change(Change) | wait(milliseconds: Size) | spurt(Hurry)
 
 pub spec fn has_same_flow_and_color(a: Poster, b: Poster) -> Bool {
   identical(a.strokes, b.strokes) and identical(a.circuit, b.circuit) and identical(a.ink, b.ink)
 }
 
-// Take a step. Then draw, retouch, clear, undo, redo and wait as you like, without getting more
-// than 1,000 steps ahead. Once every step is undone, all is as it was.
+// Take a step. Then draw, retouch, clear, undo, redo, wait and hurry as you like, without getting
+// more than 1,000 steps ahead. Once every step is undone, all is as it was.
 pub fn undo_is_exact(edit circus: Circus, first: Change, events: [Event]) {
   require first is :draw(_) | :retouch(_, _) | :clear
     or (first is :redo and circus.poster.can_redo())
@@ -28,7 +29,7 @@ pub fn undo_is_exact(edit circus: Circus, first: Change, events: [Event]) {
       :change(:redo) => if circus.poster.can_redo() { ahead += 1 }
       :change(_) if ahead == 1000 => break
       :change(_) => ahead += 1
-      :wait(_) => {}
+      :wait(_) | :spurt(_) => {}
     }
 
     play(edit circus, event)
@@ -43,10 +44,10 @@ pub fn undo_is_exact(edit circus: Circus, first: Change, events: [Event]) {
   }
 }
 
-// Undo. Then undo, redo and wait as you like. Once every step is redone, all is as it was.
+// Undo. Then undo, redo, wait and hurry as you like. Once every step is redone, all is as it was.
 pub fn redo_is_exact(edit circus: Circus, events: [Event]) {
   require circus.poster.can_undo()
-  require events.all(event => event is :change(:undo | :redo) | :wait(_))
+  require events.all(event => event is :change(:undo | :redo) | :wait(_) | :spurt(_))
   claim has_same_flow_and_color(circus.poster, old circus.poster)
 
   spec start = circus.poster
@@ -73,6 +74,10 @@ fn play(edit circus: Circus, event: Event) {
   match event {
     :change(change) => circus.apply(change)
     :wait(milliseconds) => circus.advance(milliseconds)
+    :spurt(begun) => {
+      var hurry = copy begun
+      _ = hurry.spurt(edit circus)
+    }
   }
 }
 

@@ -10,6 +10,7 @@ test "the proved round trips run to their end, on a poster whose color is still 
   shortcut = Change.draw([line(800, 300, 900, 300, width: 28.0)])
   undo_is_exact(edit circus, shortcut, [
     :wait(900),
+    :spurt(Hurry()),
     :change(:retouch(0, :remove)),
     :change(:clear),
     :change(:undo),
@@ -18,6 +19,6 @@ test "the proved round trips run to their end, on a poster whose color is still 
     :change(shortcut),
   ])
   expect circus.poster.strokes == before.strokes and circus.poster.ink == before.ink
-  redo_is_exact(edit circus, [:wait(900), :change(:undo)])
+  redo_is_exact(edit circus, [:wait(900), :spurt(Hurry()), :change(:undo)])
   expect circus.poster.strokes == before.strokes and circus.poster.ink == before.ink
 }
