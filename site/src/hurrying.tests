@@ -3,7 +3,7 @@ import test_tabs { BrowserTab, TestColor, becomes_true, css, wait }
 import ./gestures { announcement, click_all, open_circus, readout, scale_of, uninked, vessel_count }
 import ./rules/acts { Act }
 import ./rules/ringmaster
-import ./rules/samples { hatching }
+import ./rules/samples { hatching, line }
 import ./rules/stroke { Stroke }
 
 with test_tabs
@@ -117,21 +117,32 @@ test "Undo still brings back a partial color after a Hurry, and a Hurry leaves R
   expect colors_of(tab, Act.lion.strokes()) != partial
 }
 
-test "a crowded poster shows its settled color within two seconds, and a frame of the news" {
+test "the Lion and 160 hairlines show their settled color within two seconds" {
   set_time_limit(180s)
   strokes = hatching() + Act.lion.strokes()
   tab = open_circus()
   tab.store(:unsent, "poster", "\{\"strokes\":{json.encode(hatching())}}")
   click_all(tab, ["Lion", "Hurry"])
   expect becomes_true(1800ms, () => announcement(tab) == ringmaster.color_is_in)
-
-  // Each frame is painted before the show moves on.
   wait(200ms)
   hurried = colors_of(tab, strokes)
   tab.reload()
   expect vessel_count(tab) == 196
     and colors_of(tab, strokes) == hurried
     and not hurried.has(uninked)
+}
+
+test "a poster that's too full to paint often still shows the end of a Hurry promptly" {
+  set_time_limit(120s)
+  rules = List.filled_by(60, i => line(50, F64(60 + i * 13), 1150, F64(60 + i * 13), width: 2.2))
+  tab = open_circus()
+  tab.store(:unsent, "poster", "\{\"strokes\":{json.encode(rules)}}")
+  click_all(tab, ["Fat shortcut", "Hurry"])
+  expect finishes_in_time(tab)
+  wait(400ms)
+  hurried = colors_of(tab, Act.shortcut.strokes())
+  tab.reload()
+  expect colors_of(tab, Act.shortcut.strokes()) == hurried and hurried != [uninked]
 }
 
 test "a Hurry saves nothing, and another tab keeps its pick" {
@@ -157,6 +168,7 @@ test "an H in the banner's words hurries nothing" {
 }
 
 test "holding H hurries once" {
+  set_time_limit(120s)
   tab = open_circus()
   tab.click("Seal")
   tab.key_down("h")
