@@ -18,6 +18,7 @@ It's a web page written in Stet, whose pages are experimental. It has been tried
   run downhill, so a joined stroke may flow backward, and if its ends touch two places that are
   about equally far downstream, only its start joins.
 - **For the surprise,** bring on the Lion, wait for its color, and then add the Fat shortcut.
+- **Hurry** (H) saves you the wait. When it goes dim, the color is all in.
 - **Click a cell** and a spotlight follows it, in slow motion through the heart and lungs. Escape or
   a click on bare paper brings the lights up. P pauses the show.
 - **With no pointer,** Tab to the poster. Arrows move a nib, Space starts and ends a stroke, 1, 2 and
@@ -74,6 +75,9 @@ and there's nothing to redo. A poster holds 200 strokes, or about 60 times its o
 - H presses it once, however long it's held, except in the banner's field.
 - It's no Undo step, and leaves Redo available. It saves nothing, and other tabs don't notice it.
 
+Timed by hand, a Hurry took about 0.2 seconds for the Lion, and 0.4 beside 160 hairlines. On four
+posters near the size limits it took up to 1.1 seconds, and no frame took much over 0.1.
+
 ## What a crash can still lose
 
 Each change to the strokes or the banner is saved in Stet's `:unsent` storage, and reaches the disk a
@@ -102,10 +106,12 @@ The proofs cover calls that return. That nothing panics is only tested.
 | Whatever enters a junction leaves it. | The flow into each junction equals the flow out, exactly, and all that leaves the cannon comes home. A moving cell gets on the roads only at the cannon, goes from a stretch only to one that leaves the junction at its end, and gets off only at home. It enters each stretch at its start, and leaves at its end. | That the junctions are where the lines meet, that the flow divides by width and length as it would in real pipes, that the cells divide as the flow does, and that every cell does get home. That each junction has a way out is checked whenever the flow is worked out. |
 | Every round trip goes right heart, lungs, left heart, drawing. | As time passes, a cell stays in its stage and chamber, or goes to the next. It leaves the cannon only on a flight, leaves a flight only for a vessel, and gets home only by a vein, though it may pass from a vein into another vessel first. Changing the poster changes no cell's stage, and swaps no road under a cell. | That each stroke makes one vessel, where it was drawn, and that the spotlight shows the chambers. |
 | The cells carry all the color. | As time passes, a tone deepens only where a cell has just passed. Drawing adds no color. Nor does a retouch: a vessel with the same line and ink keeps its tones, and any other is bare. Every tone is from 0 to 1,000, and there's one for each segment of each vessel, and none for a flight or a vein. | That a passing cell does deepen the tone, that it settles or fades to what its traffic keeps up, and that the cell is painted where it inks. |
-| Undo restores the earlier flow and color exactly. | Undoing a step leaves the strokes, flow and ink identical to what they were just before it. That holds after any drawing, retouching, clearing, Undo, Redo and waiting in between, as long as the step has stayed among the last 1,000. Redo likewise brings back what was there just before its Undo. A reopened poster is undone a stroke at a time, to the settled color. A cell gets a parachute just if no stretch of its road is left under it, and any other keeps its place along its road. A road is the same if it has the same kind and line, and belongs to the same vessel. | That only removed or relaid roads lose their stretches, that parachutes land, that the buttons and keys make those changes, that the strokes are saved, and that the same ink paints the same pixels, even on a crowded poster. |
+| Undo restores the earlier flow and color exactly. | Undoing a step leaves the strokes, flow and ink identical to what they were just before it. That holds after any drawing, retouching, clearing, Undo, Redo, waiting and hurrying in between, as long as the step has stayed among the last 1,000. Redo likewise brings back what was there just before its Undo. A reopened poster is undone a stroke at a time, to the settled color. A cell gets a parachute just if no stretch of its road is left under it, and any other keeps its place along its road. A road is the same if it has the same kind and line, and belongs to the same vessel. | That only removed or relaid roads lose their stretches, that parachutes land, that the buttons and keys make those changes, that the strokes are saved, and that the same ink paints the same pixels, even on a crowded poster. |
 | An act's button never gives a second copy of a vessel. | An act counts as whole just if each of its strokes is on the poster, in any ink and at any notch. The strokes picked to make it whole are its own, include every one that's missing, and include none that's there. | That they come once each and in the act's order, that the button adds those or none, and that it goes by what other tabs have saved. |
 | Retouching one vessel never moves another, or makes or breaks a junction between others. | A retouch changes just its own vessel's notch or ink, or removes just that vessel. Every vessel that's left has the very same line, and the same record of where its ends are joined and which is upstream. The others keep their ink and widths too. | That the junctions follow those records, that freed ends come loose, that a reload changes none of this, that a notch gives the right widths, and that no cell is painted elsewhere. |
 | Busiest picks the largest share. | Of the flows that it's given, it picks the newest that's within 0.005 of a point of the largest. | That those are the vessels' shares, all other picking, and how long a pick lasts. |
+| Hurry changes no vessel, junction or flow. | Hurrying leaves the strokes, the junctions, the flow, and the steps of Undo and Redo identical. It only lets time pass, so the rules above about cells and color hold at each of its steps. | That the page saves nothing for it, and keeps the pick, the spotlight and Pause as they were. |
+| A Hurry that finishes leaves exactly the color that the poster settles at. | A Hurry counts as finished, and a poster as settled, just if every tone is what reopening the same strokes gives. | That a Hurry does finish, and how soon, that waiting then changes no tone, that the button and the ringmaster go by those answers, and what calls a Hurry off. |
 
 - The seats count as the queue for the right heart, and the roll call counts flights, veins and
   parachutes as part of the drawing. A blank poster has no round trips, so the cells wait.
@@ -115,9 +121,9 @@ The proofs cover calls that return. That nothing panics is only tested.
 - A road that has never had a cell gets the next one at its junction, unless it's dry. So after an act
   or a reload, the first cells go everywhere before the traffic settles.
 - A tab that has missed another's changes catches up first. It then adds a new stroke, or what an act
-  still lacks, but skips an Undo, Redo, Clear or retouch.
+  still lacks, but skips an Undo, Redo, Clear or retouch. Hurry is no change, so it doesn't catch up.
 - A crowded poster's color is repainted less often, and on a full one it can be 18 frames behind.
-  Drawing, retouching, Undo and Redo still show at once.
+  Drawing, retouching, Undo, Redo and the last of the color still show at once.
 - A vessel may run under the ring or the banner, and be joined there.
 - Undo's and Redo's steps don't outlast a reload.
 - A stroke that would overfill the poster is refused whole.
