@@ -97,21 +97,77 @@ tabs. A power cut, a phone, and a crash with several tabs open or a full disk we
 
 ## The rules it keeps
 
-The rules are in site/src/rules, the painters in site/src/paint, and the state and views in site/src.
-The proofs cover calls that return. That nothing panics is only tested.
+A *road* is a vessel, a flight from the cannon to a vessel, or a vein that leads home.
 
-| Rule | Proved | Only tested |
-|-|-|-|
-| The number of cells never changes. | There are always 200, and the counts for the four stages add up to that. | That the page shows those counts. |
-| Whatever enters a junction leaves it. | The flow into each junction equals the flow out, exactly, and all that leaves the cannon comes home. A moving cell gets on the roads only at the cannon, goes from a stretch only to one that leaves the junction at its end, and gets off only at home. It enters each stretch at its start, and leaves at its end. | That the junctions are where the lines meet, that the flow divides by width and length as it would in real pipes, that the cells divide as the flow does, and that every cell does get home. That each junction has a way out is checked whenever the flow is worked out. |
-| Every round trip goes right heart, lungs, left heart, drawing. | As time passes, a cell stays in its stage and chamber, or goes to the next. It leaves the cannon only on a flight, leaves a flight only for a vessel, and gets home only by a vein, though it may pass from a vein into another vessel first. Changing the poster changes no cell's stage, and swaps no road under a cell. | That each stroke makes one vessel, where it was drawn, and that the spotlight shows the chambers. |
-| The cells carry all the color. | As time passes, a tone deepens only where a cell has just passed. Drawing adds no color. Nor does a retouch: a vessel with the same line and ink keeps its tones, and any other is bare. Every tone is from 0 to 1,000, and there's one for each segment of each vessel, and none for a flight or a vein. | That a passing cell does deepen the tone, that it settles or fades to what its traffic keeps up, and that the cell is painted where it inks. |
-| Undo restores the earlier flow and color exactly. | Undoing a step leaves the strokes, flow and ink identical to what they were just before it. That holds after any drawing, retouching, clearing, Undo, Redo, waiting and hurrying in between, as long as the step has stayed among the last 1,000. Redo likewise brings back what was there just before its Undo. A reopened poster is undone a stroke at a time, to the settled color. A cell gets a parachute just if no stretch of its road is left under it, and any other keeps its place along its road. A road is the same if it has the same kind and line, and belongs to the same vessel. | That only removed or relaid roads lose their stretches, that parachutes land, that the buttons and keys make those changes, that the strokes are saved, and that the same ink paints the same pixels, even on a crowded poster. |
-| An act's button never gives a second copy of a vessel. | An act counts as whole just if each of its strokes is on the poster, in any ink and at any notch. The strokes picked to make it whole are its own, include every one that's missing, and include none that's there. | That they come once each and in the act's order, that the button adds those or none, and that it goes by what other tabs have saved. |
-| Retouching one vessel never moves another, or makes or breaks a junction between others. | A retouch changes just its own vessel's notch or ink, or removes just that vessel. Every vessel that's left has the very same line, and the same record of where its ends are joined and which is upstream. The others keep their ink and widths too. | That the junctions follow those records, that freed ends come loose, that a reload changes none of this, that a notch gives the right widths, and that no cell is painted elsewhere. |
-| Busiest picks the largest share. | Of the flows that it's given, it picks the newest that's within 0.005 of a point of the largest. | That those are the vessels' shares, all other picking, and how long a pick lasts. |
-| Hurry changes no vessel, junction or flow. | Hurrying leaves the strokes, the junctions, the flow, and the steps of Undo and Redo identical. It only lets time pass, so the rules above about cells and color hold at each of its steps. | That the page saves nothing for it, and keeps the pick, the spotlight and Pause as they were. |
-| A Hurry that finishes leaves exactly the color that the poster settles at. | A Hurry counts as finished, and a poster as settled, just if every tone is what reopening the same strokes gives. | That a Hurry does finish, and how soon, that waiting then changes no tone, that the button and the ringmaster go by those answers, and what calls a Hurry off. |
+The proofs are about the poster and the cells as the program records them. For every rule, these are
+only tested: that the brush, the buttons and the keys make the right changes, that the screen and the
+saved picture show what's recorded, that the strokes are saved, and that nothing panics. One thing is
+proved of the page itself: Clear happens only after a yes.
+
+**The number of cells never changes.**
+- Proved: there are always 200, and the roll call's four counts add up to that.
+
+**Whatever enters a junction leaves it.**
+- Proved: the flow into each junction equals the flow out, exactly, and all that leaves the cannon
+  comes home. Unless it parachutes, a cell gets on the roads only at the cannon and off only at home.
+  It changes roads only at a junction, by one of that junction's ways out.
+- Only tested: that the junctions are where the lines meet, that the flow divides by width and length
+  as in real pipes, that the cells divide as the flow does, and that every cell does get home.
+- That each junction has a way out is checked whenever the flow is worked out.
+
+**Every round trip goes right heart, lungs, left heart, drawing.**
+- Proved: a cell never skips a chamber or goes back one. From the cannon it takes a flight, and then
+  a vessel. Unless it parachutes, it gets home only by a vein, though a vein may lead into another
+  vessel first. Changing the poster never moves a cell to another of the four stages.
+- Only tested: that each stroke makes one vessel, where it was drawn.
+
+**The cells carry all the color.**
+- Proved: as time passes, color deepens only where a cell has just passed. Only vessels hold color,
+  and never more than full strength. A new vessel starts bare, and so does one that's given a new
+  ink. The other vessels have the same color just after that stroke or retouch as just before.
+- Only tested: that a passing cell does add color, and that the color settles or fades to what the
+  traffic keeps up.
+
+**Undo restores the earlier flow and color exactly.**
+- Proved: undoing a step leaves the strokes, flow and color just as they were before it, whatever
+  drawing, retouching, clearing, Undo, Redo, waiting and hurrying came between. Redo likewise brings
+  back what was there before its Undo. That holds for the last 1,000 steps, and only until a reload
+  or another tab's change. From then on, Undo takes off a stroke at a time, to the settled color.
+- Proved: when you change the poster, a cell whose road has gone or been laid afresh parachutes, and
+  a cell that doesn't parachute keeps its place on its road. When another tab changes the poster,
+  every cell that's on a road parachutes.
+- Only tested: that your own change gives no other cell a parachute, that parachutes land, and that
+  the same color paints the same pixels, even on a crowded poster.
+
+**An act's button never gives a second copy of a vessel.**
+- Proved: an act counts as whole just if each of its strokes is on the poster, however it's been
+  re-inked, widened or squeezed. The strokes chosen to complete it are just the missing ones.
+- Only tested: that they come once each and in the act's order, that all are added or none, and that
+  other tabs' strokes are counted.
+
+**Retouching one vessel never moves another, or makes or breaks a junction between others.**
+- Proved: a retouch changes just that vessel's notch or ink, or removes just that vessel. The others
+  keep their ink and widths. Every vessel that's left keeps its line, and its record of where its
+  ends are joined and which is upstream.
+- Only tested: that the junctions follow those records, that freed ends come loose, that a notch
+  gives the right widths, that no cell jumps, and that a reload changes none of this.
+
+**Busiest picks the largest share.**
+- Proved: of the shares that it's given, it picks the newest within 0.005 of a point of the largest.
+- Only tested: working out those shares, all other picking, and how long a pick lasts.
+
+**Hurry changes no vessel, junction or flow.**
+- Proved: hurrying leaves the strokes, the junctions, the flow, and the steps of Undo and Redo just
+  as they were. All it does is let time pass, for which the rules above about cells and color hold.
+- Only tested: that it saves nothing, and keeps the pick, the spotlight and Pause as they were.
+
+**A Hurry that finishes leaves exactly the color that the poster settles at.**
+- Proved: a Hurry counts as finished, and the color as all in, just if the whole poster has the color
+  that reopening the same strokes gives.
+- Only tested: that this is also the color that waiting brings, and that it then stays. So are
+  whether and how soon a Hurry finishes, and what calls one off.
+
+### Smaller rules
 
 - The seats count as the queue for the right heart, and the roll call counts flights, veins and
   parachutes as part of the drawing. A blank poster has no round trips, so the cells wait.
@@ -138,14 +194,17 @@ The proofs cover calls that return. That nothing panics is only tested.
 - A tab that still runs a version from before Retouch shows the drawn widths and joins the strokes
   afresh. If it then saves a change, the notches and the kept junctions are lost, so reload it first.
 
+### Where to look
+
+The rules are in site/src/rules, the painters in site/src/paint, and the state and views in site/src.
+
 A stroke's line and junctions follow from what its ends touch, until a retouch pins every stroke to
 how it lies (rules/layout.stet). The pins are saved with the strokes.
 
-The proofs stop at `Circus`, in rules/circus.stet, whose three methods are the page's only way to
-change the poster or the troupe. rules/undoing.stet has the proofs about runs of steps. Of the page
-itself, it's proved only that it calls `show.clear` after a yes. The brush, the keys, the clock,
-storage and painting are only tested. The generated posters are drawn on a small grid, under and
-round the ring, along the border, and on both sides of the ring.
+The page changes the poster and the troupe only through the three methods of `Circus`, in
+rules/circus.stet. rules/undoing.stet has the proofs about runs of steps, and rules/hurry.stet those
+about Hurry. The tests' generated posters are drawn on a small grid, under and round the ring, along
+the border, and on both sides of the ring.
 
 ## Stet's parts
 
