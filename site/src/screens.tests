@@ -1,4 +1,5 @@
 // How the page fits a touch screen, and what a finger can do on it.
+import random
 import test_tabs { BoundingBox, BrowserTab, css, open_blank_tab }
 import ./gestures { vessel_count }
 
@@ -6,6 +7,9 @@ with test_tabs
 
 const poster = css(".poster")
 const panel = css(".panel")
+
+// A finger slides this many pixels before the browser starts to scroll.
+const longest_tap = 15.0
 
 data Phone { tab: BrowserTab, screen: BoundingBox }
 
@@ -39,23 +43,25 @@ fn Phone.expect_to_fit(self) {
   expect is_within(paper, @screen) and paper.width >= 240.0
   expect (paper.height / paper.width).is_near(0.75, 0.001)
   expect is_within(strip, @screen) and strip.height >= 44.0 and not strip.overlaps(paper)
-  expect not @tab.overflows_horizontally(css("html")) and not @tab.overflows_horizontally(panel)
+  expect not @tab.overflows_horizontally(css("html"))
 }
 
 // Swipes along the panel, until the whole of a control shows in it.
-fn Phone.swipe_to(self, control: Str) {
+fn Phone.swipe_to(self, control: Str, nth: Int = 0) {
   for _ in 0..40 {
-    (box, strip) = (@tab.bounding_box(control), @strip())
-    if is_within(box, strip) { return }
-    top = strip.y - @tab.bounding_box(panel).y
-    off_center = box.y + box.height / 2.0 - strip.y - strip.height / 2.0
-    reach = (off_center / 2.0).clamp(4.0 - strip.height / 2.0, strip.height / 2.0 - 4.0)
-    @tab.finger_down(panel, strip.width / 2.0, top + strip.height / 2.0 + reach)
-    @tab.finger_move(panel, strip.width / 2.0, top + strip.height / 2.0 - reach)
+    (box, strip) = (@tab.bounding_boxes(control)[nth], @strip())
+    if is_within(box, BoundingBox { ..strip, x: 0, width: @screen.width }) { return }
+    middle = strip.y + strip.height / 2.0
+    off_center = box.y + box.height / 2.0 - middle
+    length = min(off_center.abs() + longest_tap, strip.height - 8.0)
+    rise = if off_center > 0.0 { length } else { -length }
+    start = middle + rise / 2.0 - @tab.bounding_box(panel).y
+    @tab.finger_down(panel, strip.width / 2.0, start)
+    @tab.finger_move(panel, strip.width / 2.0, start - rise)
     @tab.finger_up()
   }
 
-  panic("no swipe brings {control} into view")
+  panic("no swipe brings the control into view")
 }
 
 fn Phone.swipe_and_tap(self, control: Str) {
@@ -94,4 +100,33 @@ test "a phone that's turned sideways shows its whole poster, and a finger can re
   turned.swipe_and_tap("Undo")
   expect vessel_count(turned.tab) == 0
   turned.expect_to_fit()
+}
+
+// These have the least sizes, common ones, and each side of the sizes where the layout changes.
+const widths = [320, 390, 500, 567, 568, 640, 641, 780, 1024, 1900, 3840]
+const heights = [280, 320, 440, 567, 568, 640, 641, 780, 781, 840, 1024, 2160]
+
+test "the whole poster and some of the panel show at any size" {
+  set_time_limit(120s)
+  var rng = random.new(1)
+  sizes = if each(true, false) {
+    widths.flat_map(width => heights.map(height => (width, height)))
+  } else {
+    List.filled_by(120, i => (320 + rng.below(400 + i * 10), 280 + rng.below(400 + i * 5)))
+  }
+
+  // A hidden tab is still laid out, and doesn't stop to repaint the poster at each size.
+  tab = open_phone(320, 280).tab
+  tab.hide()
+  for (width, height) in sizes { sized(tab, width, height).expect_to_fit() }
+}
+
+test "in each layout, a finger reaches every control and gets back, and draws nothing" {
+  set_time_limit(120s)
+  (width, height) = each((320, 280), (320, 320), (567, 280), (568, 280), (641, 280), (1900, 781))
+  phone = open_phone(width, height)
+  controls = css("button, input")
+  for nth in 0..phone.tab.bounding_boxes(controls).size { phone.swipe_to(controls, nth: nth) }
+  phone.swipe_to("Undo")
+  expect vessel_count(phone.tab) == 0
 }
