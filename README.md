@@ -33,6 +33,14 @@ poster has the color that it would have settled at, and Undo goes back a stroke 
 settled color of each. The earlier steps are forgotten then, so **a Clear can no longer be undone,**
 and there's nothing to redo. A poster holds 200 strokes, or about 60 times its own width of line.
 
+## On the screen
+
+- **At any size from 320 × 280 up,** the whole poster fits, and at least 44 pixels of the panel show.
+  A finger on the poster draws, and one on the panel scrolls to every control.
+- In a window that's wider than it's tall, the poster stays in view while the panel scrolls. The
+  panel is beside it from a width of 568, and below it otherwise. In an upright window the panel is
+  below, and they scroll together.
+
 ## Retouching
 
 - **Turn Retouch on,** and a click picks a vessel instead of a cell. It takes the nearest line among

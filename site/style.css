@@ -78,6 +78,9 @@ body {
   width: 290px;
 }
 
+/* These words are centered and keep changing, and the browser would scroll to hold them still. */
+.panel p { overflow-anchor: none; }
+
 .panel h2 {
   display: flex;
   align-items: center;
@@ -166,13 +169,35 @@ body {
 .printer input { width: 100%; font-size: 12.5px; text-overflow: ellipsis; }
 .printer button { width: 100%; }
 
-/* In a short window the panel scrolls past, and the poster stays in view. */
-@media (max-height: 780px) and (min-width: 641px) and (orientation: landscape) {
-  .poster { position: sticky; top: 16px; align-self: start; }
+/* A touch screen's buttons have larger words, and here there's no margin for them to spill into. */
+@media (width <= 640px) {
+  .buttons button { padding-inline: 4px; }
 }
 
-@media (max-aspect-ratio: 1), (max-width: 640px) {
+/* Beside the panel, the poster stays in view while that scrolls past. */
+@media (orientation: landscape) and (width >= 568px) {
+  .poster { position: sticky; inset-block: 16px; }
+
+  @media (height <= 780px) {
+    .poster { align-self: start; }
+  }
+
+  /* The gap is still wide, since a browser gives the poster a touch that only just misses it. */
+  @media (width <= 640px) {
+    .circus { gap: 16px; padding-inline: 8px; }
+    .poster { width: min(100vw - 324px, (100dvh - 32px) * 4 / 3); }
+  }
+}
+
+@media (orientation: portrait), (width < 568px) {
   .circus { flex-direction: column; justify-content: start; gap: 12px; padding: 8px; }
   .poster { width: 100%; }
   .panel { width: 100%; padding: 0 6px 16px; grid-template-columns: repeat(auto-fit, minmax(280px, 1fr)); }
+
+  /* A swipe on the poster draws, so it leaves a strip of the screen for the panel to scroll in. */
+  @media (orientation: landscape) {
+    .circus { height: 100dvh; padding: 8px 0 0; }
+    .poster { width: min(100% - 16px, 88dvh); }
+    .panel { flex: 1; overflow-y: auto; padding-inline: 10px; }
+  }
 }
