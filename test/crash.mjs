@@ -1,136 +1,31 @@
 #!/usr/bin/env node
 // Kills a real Chromium just after a change, and expects to find that change when it starts again.
-// A page test can't kill its browser. `stet test --scripts` runs this, and gives it the SITE.
-import assert from "node:assert/strict";
-import { spawn } from "node:child_process";
-import { once } from "node:events";
-import { mkdtemp, readFile, rm } from "node:fs/promises";
-import { createServer } from "node:http";
-import { tmpdir } from "node:os";
-import { extname, join } from "node:path";
+// A page test can't kill its browser.
 import { setTimeout as sleep } from "node:timers/promises";
-import { isDeepStrictEqual } from "node:util";
+import { visit } from "./chromium.mjs";
 
-const { SITE, CHROME_PATH = "chromium" } = process.env;
-const types = { ".html": "text/html", ".css": "text/css", ".js": "text/javascript" };
-
-// These are in milliseconds. Chromium waits at least five seconds to write its ordinary storage.
+// In milliseconds. Chromium waits at least five seconds to write its ordinary storage.
 const timeToCrash = 2000;
-const patience = 30_000;
-
-const server = createServer(async (request, response) => {
-  const file = join(SITE, request.url === "/" ? "index.html" : request.url);
-  const body = await readFile(file).catch(() => null);
-  response.writeHead(body ? 200 : 404, { "content-type": types[extname(file)] ?? "" }).end(body);
-}).listen(0, "127.0.0.1");
-await once(server, "listening");
-
-const profile = await mkdtemp(join(tmpdir(), "circus-"));
-
-// Returns a function that sends Chromium a DevTools command, and waits for its result.
-function connect(chromium) {
-  const [, , , commands, replies] = chromium.stdio;
-
-  // A kill may reset these. At any other time, the next command fails for want of an answer.
-  for (const pipe of [commands, replies]) pipe.on("error", () => {});
-
-  const waiting = [];
-  let unread = "";
-  replies.setEncoding("utf8").on("data", (text) => {
-    const messages = (unread + text).split("\0");
-    unread = messages.pop();
-    for (const reply of messages.map((message) => JSON.parse(message))) waiting[reply.id]?.(reply);
-  });
-
-  return (method, params, sessionId) =>
-    new Promise((resolve, reject) => {
-      const id = waiting.length;
-      waiting.push(({ error, result }) => (error ? reject(Error(error.message)) : resolve(result)));
-      setTimeout(() => reject(Error(`${method} got no answer`)), patience).unref();
-      commands.write(JSON.stringify({ id, method, params, sessionId }) + "\0");
-    });
-}
-
-async function openCircus(send) {
-  const { targetId } = await send("Target.createTarget", { url: "about:blank" });
-  const { sessionId } = await send("Target.attachToTarget", { targetId, flatten: true });
-  const tell = (method, params) => send(method, params, sessionId);
-  const run = async (expression) =>
-    (await tell("Runtime.evaluate", { expression, returnByValue: true })).result.value;
-
-  async function waitFor(expression, wanted) {
-    const deadline = Date.now() + patience;
-    while (!isDeepStrictEqual(await run(expression), wanted) && Date.now() < deadline) {
-      await sleep(20);
-    }
-
-    assert.deepEqual(await run(expression), wanted);
-  }
-
-  await tell("Page.navigate", { url: `http://127.0.0.1:${server.address().port}/` });
-  const poster = `document.querySelector(".poster")`;
-  const banner = `document.querySelector(".printer input")`;
-  return {
-    run,
-    expect: (vessels, words) =>
-      waitFor(`[${poster}?.ariaLabel, ${banner}?.value]`, [
-        `A circus poster with ${vessels} vessels`,
-        words,
-      ]),
-    async click(label) {
-      const buttons = `[...document.querySelectorAll("button")]`;
-      const button = `${buttons}.find(it => it.textContent === "${label}")`;
-      await waitFor(`${button}?.matches("[aria-disabled=true]")`, false);
-      await run(`${button}.click()`);
-    },
-    async letter(text) {
-      await run(`${banner}.select()`);
-      await tell("Input.insertText", { text });
-    },
-  };
-}
-
-// Starts Chromium, takes the steps on the page, and then ends with a "quit" or a "crash".
-async function visit(ending, steps) {
-  const chromium = spawn(
-    CHROME_PATH,
-    ["--headless", "--no-sandbox", "--remote-debugging-pipe", `--user-data-dir=${profile}`],
-    { detached: true, stdio: ["ignore", "ignore", "ignore", "pipe", "pipe"] },
-  );
-  const exited = once(chromium, "exit");
-  const send = connect(chromium);
-  try {
-    await steps(await openCircus(send));
-    if (ending === "quit") await Promise.race([exited, send("Browser.close").then(() => exited)]);
-    else await sleep(timeToCrash);
-  } finally {
-    if (chromium.exitCode === null) process.kill(-chromium.pid, "SIGKILL");
-    await exited;
-  }
-}
 
 const dash = (y) => ({ pigment: "teal", dabs: [100, 106].map((x) => ({ at: { x, y }, width: 8 })) });
 
-try {
-  // This is how the earlier version saved a poster.
-  await visit("quit", async (page) => {
-    await page.expect(0, "200 red cells ★ one heart ★ no intermission");
-    await page.run(`localStorage.poster = '${JSON.stringify({ strokes: [300, 400].map(dash) })}'`);
-    await page.run(`localStorage.billing = '"Leo tonight"'`);
-  });
-  await visit("crash", async (page) => {
-    await page.expect(2, "Leo tonight");
-    for (const button of ["Clear", "Clear it"]) await page.click(button);
-    await page.expect(0, "Leo tonight");
-  });
-  await visit("crash", async (page) => {
-    await page.expect(0, "Leo tonight");
-    await page.click("Seal");
-    await page.letter("Sealed");
-    await page.expect(14, "Sealed");
-  });
-  await visit("quit", (page) => page.expect(14, "Sealed"));
-} finally {
-  server.close();
-  await rm(profile, { recursive: true, maxRetries: 5 });
-}
+// This is how the earlier version saved a poster.
+await visit("quit", async (page) => {
+  await page.expect(0, "200 red cells ★ one heart ★ no intermission");
+  await page.run(`localStorage.poster = '${JSON.stringify({ strokes: [300, 400].map(dash) })}'`);
+  await page.run(`localStorage.billing = '"Leo tonight"'`);
+});
+await visit("crash", async (page) => {
+  await page.expect(2, "Leo tonight");
+  for (const button of ["Clear", "Clear it"]) await page.click(button);
+  await page.expect(0, "Leo tonight");
+  await sleep(timeToCrash);
+});
+await visit("crash", async (page) => {
+  await page.expect(0, "Leo tonight");
+  await page.click("Seal");
+  await page.letter("Sealed");
+  await page.expect(14, "Sealed");
+  await sleep(timeToCrash);
+});
+await visit("quit", (page) => page.expect(14, "Sealed"));
