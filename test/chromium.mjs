@@ -52,12 +52,38 @@ function connect(chromium) {
     });
 }
 
+// This runs in the page, which can decode a PNG. It gives each part's pixels, four bytes apiece.
+async function cutOut(png, selector, margin) {
+  const screen = await createImageBitmap(new Blob([Uint8Array.fromBase64(png)]));
+  const pen = new OffscreenCanvas(screen.width, screen.height).getContext("2d", {
+    willReadFrequently: true,
+  });
+  pen.drawImage(screen, 0, 0);
+  return [...document.querySelectorAll(selector)].map((element) => {
+    const { x, y, width, height } = element.getBoundingClientRect();
+    const part = pen.getImageData(x - margin, y - margin, width + 2 * margin, height + 2 * margin);
+    return new Uint8Array(part.data).toBase64();
+  });
+}
+
+// The fraction of two pictures' pixels in which a color differs by more than `step`, out of 255.
+export function difference(a, b, step) {
+  assert.equal(a.length, b.length);
+  let count = 0;
+  for (let at = 0; at < a.length; at += 4) {
+    if ([0, 1, 2].some((color) => Math.abs(a[at + color] - b[at + color]) > step)) count += 1;
+  }
+
+  return count / (a.length / 4);
+}
+
 async function openCircus(send) {
   const { targetId } = await send("Target.createTarget", { url: "about:blank" });
   const { sessionId } = await send("Target.attachToTarget", { targetId, flatten: true });
   const tell = (method, params) => send(method, params, sessionId);
   const run = async (expression) =>
-    (await tell("Runtime.evaluate", { expression, returnByValue: true })).result.value;
+    (await tell("Runtime.evaluate", { expression, returnByValue: true, awaitPromise: true })).result
+      .value;
 
   async function waitFor(expression, wanted) {
     const deadline = Date.now() + patience;
@@ -68,11 +94,18 @@ async function openCircus(send) {
     assert.deepEqual(await run(expression), wanted);
   }
 
+  const resize = (width, height) =>
+    tell("Emulation.setDeviceMetricsOverride", { width, height, deviceScaleFactor: 1, mobile: false });
+
+  await resize(1280, 800);
   await tell("Page.navigate", { url: `http://127.0.0.1:${server.address().port}/` });
   const poster = `document.querySelector(".poster")`;
   const banner = `document.querySelector(".printer input")`;
   return {
+    send,
     run,
+    waitFor,
+    resize,
     expect: (vessels, words) =>
       waitFor(`[${poster}?.ariaLabel, ${banner}?.value]`, [
         `A circus poster with ${vessels} vessels`,
@@ -88,14 +121,20 @@ async function openCircus(send) {
       await run(`${banner}.select()`);
       await tell("Input.insertText", { text });
     },
+    // What the screen shows of each element that matches, and of a margin round it.
+    async look(selector, margin = 0) {
+      const { data } = await tell("Page.captureScreenshot");
+      const parts = await run(`(${cutOut})("${data}", ${JSON.stringify(selector)}, ${margin})`);
+      return parts.map((part) => Buffer.from(part, "base64"));
+    },
   };
 }
 
 // Starts Chromium, takes the steps on the page, and then ends with a "quit" or a "crash".
-export async function visit(ending, steps) {
+export async function visit(ending, steps, flags = []) {
   const chromium = spawn(
     CHROME_PATH,
-    ["--headless", "--no-sandbox", "--remote-debugging-pipe", `--user-data-dir=${profile}`],
+    ["--headless", "--no-sandbox", "--remote-debugging-pipe", `--user-data-dir=${profile}`, ...flags],
     { detached: true, stdio: ["ignore", "ignore", "ignore", "pipe", "pipe"] },
   );
   const exited = once(chromium, "exit");
