@@ -26,7 +26,7 @@ const rounding = 2;
 const ringmaster = `document.querySelector(".ringmaster").textContent`;
 
 // Returns when the page has had its time since the browser gave back the last canvas.
-async function restartGraphics(page) {
+async function restartGraphics(page, meanwhile = () => {}) {
   await page.run(`{
     window.lost = new Set();
     window.isBack = false;
@@ -36,18 +36,24 @@ async function restartGraphics(page) {
     }
   }`);
   await page.send("Browser.crashGpuProcess");
+  await page.waitFor("isBack || lost.size > 0", true);
+  await meanwhile();
   await page.waitFor("isBack", true);
   await sleep(timeToRepaint);
 }
 
 // Five frames are enough for every layer of these posters to catch up.
-async function picture(page) {
+async function catchUp(page) {
   for (let frame = 0; frame < 5; frame++) await page.run("new Promise(requestAnimationFrame)");
+}
+
+async function picture(page) {
+  await catchUp(page);
   return (await page.look(".poster"))[0];
 }
 
-async function expectToShow(page, wanted, what) {
-  const wrong = difference((await page.look(".poster"))[0], wanted, rounding);
+function expectSame([shown], wanted, what) {
+  const wrong = difference(shown, wanted, rounding);
   assert.equal(wrong, 0, `${(100 * wrong).toFixed(1)}% of ${what} is wrong after a restart`);
 }
 
@@ -61,7 +67,7 @@ async function bringsBackTheLionAndTheBlankPoster(page) {
   await page.click("Next");
   const [lion, saved] = [await picture(page), await page.run("({ ...localStorage })")];
   await restartGraphics(page);
-  await expectToShow(page, lion, "the Lion's poster");
+  expectSame(await page.look(".poster"), lion, "the Lion's poster");
   assert.deepEqual(await page.run("({ ...localStorage })"), saved);
 
   // There's a Play button only while the show is paused.
@@ -72,7 +78,57 @@ async function bringsBackTheLionAndTheBlankPoster(page) {
   await page.run(`document.querySelector("canvas.troupe").style.visibility = "hidden"`);
   const blank = await picture(page);
   await restartGraphics(page);
-  await expectToShow(page, blank, "the blank poster");
+  expectSame(await page.look(".poster"), blank, "the blank poster");
 }
 
-await visit("quit", bringsBackTheLionAndTheBlankPoster, flags);
+// A new size has the page paint everything afresh, so that's what each restart is judged by.
+async function alwaysShowsWhatItWouldPaintAfresh(page) {
+  for (const button of ["Pause", "Seal", "Next"]) await page.click(button);
+  const restarts = {
+    "a poster that's left alone": () => {},
+    "a poster that's changed meanwhile": async () => {
+      await page.click("Fat shortcut");
+      await page.letter("Sealed");
+    },
+  };
+  for (const [what, meanwhile] of Object.entries(restarts)) {
+    await catchUp(page);
+    await restartGraphics(page, meanwhile);
+    const shown = await page.look(".poster");
+    await page.resize(size[0] - 20, size[1]);
+    await catchUp(page);
+    await page.resize(...size);
+    expectSame(shown, await picture(page), what);
+  }
+}
+
+// Save poster paints on a canvas of its own. This holds it up there until the restart has come.
+async function neverSavesAWipedPicture(page) {
+  await page.resize(...size);
+  await page.click("Pause");
+  await page.run(`{
+    window.downloads = 0;
+    HTMLAnchorElement.prototype.click = () => (downloads += 1);
+    const toBlob = HTMLCanvasElement.prototype.toBlob;
+    HTMLCanvasElement.prototype.toBlob = function (...args) {
+      window.finishSaving = () => toBlob.apply(this, args);
+    };
+  }`);
+  await page.click("Save poster");
+  await page.waitFor("typeof finishSaving", "function");
+  await restartGraphics(page, () => page.run("finishSaving()"));
+  await page.waitFor(`${ringmaster}.startsWith("Roll up!")`, false);
+  assert.deepEqual(await page.run(`[${ringmaster}, downloads]`), [
+    "The press has jammed. This browser couldn't make the picture.",
+    0,
+  ]);
+}
+
+// Chromium gives up on its GPU at the third restart, and hands back canvases of another kind.
+async function outlastsFourRestarts(page) {
+  await bringsBackTheLionAndTheBlankPoster(page);
+  await alwaysShowsWhatItWouldPaintAfresh(page);
+}
+
+await visit("quit", outlastsFourRestarts, flags);
+await visit("quit", neverSavesAWipedPicture, flags);

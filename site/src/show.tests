@@ -465,6 +465,19 @@ test "a crowded poster catches up with color that changed during a rest, and Red
   expect cross_section(tab) == drained
 }
 
+test "a crowded poster is painted again as soon as the browser hands back its canvas" {
+  set_time_limit(120s)
+  tab = open_crowded()
+  tab.click("Fat shortcut")
+  wait(400ms)
+  tab.click("Pause")
+  stale = cross_section(tab)
+  tab.fire_event(css("canvas.drawing"), "contextrestored")
+  repainted = cross_section(tab)
+  wait(4s)
+  expect repainted != stale and repainted == cross_section(tab)
+}
+
 test "a crowded poster shows each retouch and its Undo at once, even while paused" {
   set_time_limit(120s)
   tab = open_crowded()
