@@ -40,6 +40,8 @@ and there's nothing to redo. A poster holds 200 strokes, or about 60 times its o
 - In a window that's wider than it's tall, the poster stays in view while the panel scrolls. The
   panel is beside it from a width of 568, and below it otherwise. In an upright window the panel is
   below, and they scroll together.
+- **If the browser's graphics restart,** the poster comes back by itself as soon as it can be drawn,
+  paused or playing. A Save poster that's under way then jams and downloads nothing, so press it again.
 
 ## Retouching
 

@@ -18,6 +18,10 @@ const dabs_a_frame = 700
 // From the bottom up.
 type Layer = paper | drawing | trim | troupe | pick
 
+// The width in pixels and the version that each canvas holds. When the browser's graphics restart,
+// it hands each canvas back blank, and so that one's entry is dropped.
+var painted = Map<Layer, (Int, Text)>()
+
 fn paint(pen: Pen, layer: Layer) {
   match layer {
     :paper => backdrop.paint_paper(pen)
@@ -44,14 +48,14 @@ fn version_of(layer: Layer) -> Text {
 // Keeps a canvas up to date, and sharp at any size.
 fn keep_painted(canvas: HTMLCanvasElement, layer: Layer) {
   pen = canvas.get_context("2d") else return
-  var painted: (Int, Text)? = none
+  canvas.on_contextrestored(_ => _ = @painted.swap_remove(layer))
   loop {
     pixels = (F64(canvas.client_width) * window.device_pixel_ratio).to_int_clamped(4, most_pixels)
     wanted = (pixels, version_of(layer))
-    if painted != wanted {
+    if @painted.get(layer) != wanted {
       wipe(pen, pixels)
       paint(pen, layer)
-      painted = wanted
+      @painted[layer] = wanted
       if layer == :drawing { await rest() }
     }
 
@@ -61,11 +65,12 @@ fn keep_painted(canvas: HTMLCanvasElement, layer: Layer) {
 
 // A crowded drawing is slow to paint, so its color is brought up to date less often. A vessel
 // that's added, retouched or taken away still shows at once, and so does the last of the color.
+// A blank canvas doesn't wait either.
 fn rest() {
   shown = (show.revision, show.is_settled)
   for _ in 0..show.circus.poster.strokes.sum(stroke => stroke.dabs.size) / dabs_a_frame {
     _ = await Window.next_frame()
-    if (show.revision, show.is_settled) != shown { return }
+    if (show.revision, show.is_settled) != shown or not @painted.has(:drawing) { return }
   }
 }
 

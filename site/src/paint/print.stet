@@ -21,6 +21,10 @@ pub fn print_png(circus: Circus, billing: Str) -> File? {
   paint_performance(pen, circus)
   paint_wear(pen)
   picture = try await canvas.blob("image/png")
+
+  // The paper is opaque, unless the browser's graphics restarted meanwhile and wiped the picture.
+  // The pen can't be asked, since it hears of that too late.
+  if pen.get_image_data(0, 0, 1, 1).data.list()[3] == 0 { return none }
   File([picture], "circulating-circus.png", type: "image/png")
 }
 
