@@ -1,5 +1,5 @@
 // What the ringmaster says as the page opens, on saves that are sound and saves that aren't.
-import test_tabs { open_blank_tab, wait }
+import test_tabs { BrowserTab, TabStorageArea, open_blank_tab, wait }
 import ./gestures { announcement, click_all, open_circus, vessel_count }
 import ./rules/ringmaster { welcome }
 
@@ -53,4 +53,91 @@ test "damaged words for the banner are owned up to, unless the poster is damaged
   tab.store(:unsent, "poster", "junk")
   tab.reload()
   expect vessel_count(tab) == 0 and announcement(tab) == no_poster
+}
+
+type Save = missing | sound | damaged
+
+// A poster with one vessel.
+const dash = `{"strokes":[{"pigment":"teal","dabs":[{"at":{"x":90,"y":90},"width":8},{"at":{"x":96,"y":90},"width":8}]}]}`
+
+fn keep(tab: BrowserTab, area: TabStorageArea, key: Str, save: Save) {
+  whole = if key == "poster" { dash } else { `"Pip"` }
+  text: Str? = match save {
+    :missing => none
+    :sound => whole
+    :damaged => whole.first_bytes(4)
+  }
+
+  tab.store(area, key, text)
+}
+
+test "he speaks of just the saves that would have opened, and of the poster first" {
+  set_time_limit(120s)
+  (key, other_key) = each(("poster", "billing"), ("billing", "poster"))
+  other = each(Save.sound, :damaged)
+  tab = open_circus()
+  keep(tab, :unsent, other_key, other)
+  for (later, older) in Save.all.flat_map(a => Save.all.map(b => (a, b))) {
+    keep(tab, :unsent, key, later)
+    keep(tab, :local, key, older)
+    tab.reload()
+
+    // An earlier version's save opens only if there's no later one.
+    opened = if later == :missing { older } else { later }
+    (poster, words) = if key == "poster" { (opened, other) } else { (other, opened) }
+    expect vessel_count(tab) == if poster == :sound { 1 } else { 0 }
+    expect tab.value(banner) == if words == :sound { "Pip" } else { house_words }
+    expect announcement(tab) == match (poster, words) {
+      (:damaged, _) => no_poster
+      (_, :damaged) => no_words
+      else => welcome
+    }
+  }
+}
+
+test "wherever a save is cut short or garbled, the page never opens blank without a word" {
+  set_time_limit(120s)
+  (area, is_cut) = each<(TabStorageArea, Bool)>((:unsent, true), (:unsent, false), (:local, false))
+  tab = open_circus()
+  for at in 0..dash.size by 7 {
+    damaged: Text = if is_cut { dash[..at] } else { "{dash[..at]}7{dash[at + 1..]}" }
+    tab.store(area, "poster", damaged)
+    tab.reload()
+    expect announcement(tab) == if vessel_count(tab) == 0 { no_poster } else { welcome }
+    expect tab.stored(area, "poster") == damaged
+  }
+}
+
+test "he stops saying so when a readable save arrives" {
+  set_time_limit(120s)
+  (area, arrives_in) =
+    each<(TabStorageArea, TabStorageArea)>((:unsent, :unsent), (:local, :local), (:local, :unsent))
+  tab = open_circus()
+  for key in ["poster", "billing"] { keep(tab, area, key, :damaged) }
+  tab.reload()
+  expect announcement(tab) == no_poster
+  (poster, vessels) = each((dash, 1), (`{"strokes":[]}`, 0))
+  tab.store(arrives_in, "poster", poster)
+  expect vessel_count(tab) == vessels and announcement(tab) == no_words
+  keep(tab, arrives_in, "billing", :sound)
+  expect tab.value(banner) == "Pip" and announcement(tab) == welcome
+}
+
+test "new words replace damaged ones, in every tab that spoke of them" {
+  first = open_circus()
+  keep(first, :unsent, "billing", :damaged)
+  first.reload()
+  second = open_circus()
+  expect [first, second].all(tab => announcement(tab) == no_words)
+  first.type(banner, "Pip")
+  expect [first, second].all(tab => announcement(tab) == welcome)
+}
+
+test "a tab that's already open keeps its poster and its words, and reports no loss" {
+  area = each(TabStorageArea.unsent, :local)
+  tab = open_circus()
+  for key in ["poster", "billing"] { keep(tab, area, key, :sound) }
+  tab.reload()
+  for key in ["poster", "billing"] { keep(tab, area, key, :damaged) }
+  expect vessel_count(tab) == 1 and tab.value(banner) == "Pip" and announcement(tab) == welcome
 }
