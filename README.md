@@ -88,6 +88,17 @@ and there's nothing to redo. A poster holds 200 strokes, or about 60 times its o
 Timed by hand, a Hurry took about 0.2 seconds for the Lion, and 0.4 beside 160 hairlines. On four
 posters near the size limits it took up to 1.1 seconds, and no frame took much over 0.1.
 
+## A save that can't be read
+
+- The page opens blank, and the ringmaster says why in place of his welcome. That includes an earlier
+  version's save, if it's the one that would have opened.
+- If only the banner's words can't be read, it has the usual ones, and he says that instead.
+- He says it at each opening until that save has been replaced, and stops if a readable one arrives.
+  The page doesn't repair the save, and opening it changes nothing.
+- A tab that's already open keeps its poster.
+- A save that has no list of strokes counts as unreadable. Damage that leaves a sound poster, such as
+  one changed digit, can't be noticed.
+
 ## What a crash can still lose
 
 Each change to the strokes or the banner is saved in Stet's `:unsent` storage, and reaches the disk a

@@ -28,14 +28,32 @@ data Saved { strokes: List<Stroke> = [] }
 
 Saved is Json
 
+// Every version has saved its list of strokes, even an empty one, so a text without it is damaged.
+fn read_poster(text: Str) -> Saved? {
+  if text.contains(`"strokes"`) { json.try_decode<Saved>(text) } else { none }
+}
+
 // The area :unsent outlasts a crash. If another tab changes the poster, this one starts again from
 // that, so Undo can't erase its work unseen.
-live saved = storage.slot("poster", Saved {}, area: :unsent, on.outside_change: reopen())
+live saved = storage.slot(
+  "poster",
+  Saved {},
+  from_text: read_poster,
+  area: :unsent,
+  on.outside_change: reopen(),
+)
+
 live saved_billing = storage.slot<Text>("billing", house_billing, area: :unsent)
 
 // What earlier versions saved stands in until there's a later save, even a damaged one. It isn't
 // copied as the page opens, since a save that a crash took may still be on its way back.
-live older = storage.slot("poster", Saved {}, on.outside_change: if @shows_older { reopen() })
+live older = storage.slot(
+  "poster",
+  Saved {},
+  from_text: read_poster,
+  on.outside_change: if @shows_older { reopen() },
+)
+
 live older_billing = storage.slot<Text>("billing", house_billing)
 live shows_older = @saved.found is none and not @saved.is_unreadable
 live shows_older_billing = @saved_billing.found is none and not @saved_billing.is_unreadable
@@ -43,9 +61,19 @@ live shows_older_billing = @saved_billing.found is none and not @saved_billing.i
 // The words on the poster's banner.
 pub live billing = if @shows_older_billing { @older_billing.value } else { @saved_billing.value }
 
+// Whether a blank poster, or the house's words, stand in for a save that can't be read.
+live is_poster_lost = @vessel_count == 0
+  and if @shows_older { @older.is_unreadable } else { @saved.is_unreadable }
+
+live is_billing_lost = @billing == house_billing
+  and if @shows_older_billing { @older_billing.is_unreadable } else { @saved_billing.is_unreadable }
+
+// The ringmaster's greeting follows the saves, until he has something else to say.
+var said: Text? = none
+pub live remark = @said else ringmaster.greeting(@is_poster_lost, @is_billing_lost)
+
 pub var circus = Circus([])
 pub var reel: Reel? = none
-pub var remark: Text = ringmaster.welcome
 pub var is_paused = false
 pub var frame_number = 0
 
@@ -75,7 +103,7 @@ pub live picked = @circus.poster.circuit.layouts.find_where(layout => layout.id 
 pub live vessel_count = @circus.poster.strokes.size
 pub live acts_on_stage = Act.all.filter(act => act.is_among(@circus.poster.strokes))
 
-pub fn say(words: Str) { @remark = words }
+pub fn say(words: Str) { @said = words }
 
 pub fn set_billing(words: Str) { @saved_billing.set(words) }
 
@@ -180,7 +208,7 @@ fn apply(change: Change) {
   gone = vessels.filter(vessel => not @circus.poster.circuit.layouts.any(it => it.id == vessel.id))
   @reel = if gone.is_empty() { none } else { Reel { vessels: gone } }
   passengers = @circus.troupe.parachutes() - parachutes
-  @remark = match change {
+  @said = match change {
     :draw(strokes) => ringmaster.on_drawing(@circus.poster, strokes.size)
     :retouch(vessel, how) => ringmaster.on_retouching(@circus.poster, vessel, how, passengers)
     else => if gone.is_empty() { ringmaster.encore } else { ringmaster.on_reeling_in(passengers) }

@@ -268,6 +268,17 @@ test "a damaged save opens as a blank poster" {
   expect vessel_count(tab) == 1
 }
 
+test "no save that has lost or changed one character reads as a blank poster" {
+  sound = json.encode(Saved { strokes: [line(100, 200, 130, 200)] })
+  for at in 0..sound.size {
+    for stray in ["", "7", "x", " ", "]", "}", `"`] {
+      expect read_poster("{sound[..at]}{stray}{sound[at + 1..]}") != Saved {}
+    }
+  }
+
+  expect read_poster(json.encode(Saved {})) == Saved {}
+}
+
 test "a save whose pins describe no circulation opens as a blank poster too" {
   set_time_limit(120s)
   var retouched = Circus([

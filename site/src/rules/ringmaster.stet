@@ -14,6 +14,12 @@ pub const hurrying = "Hurry, hurry, hurry! My troupe is running for the color."
 pub const color_is_in = "Ta-da! The color is all in, and the poster is ready to save."
 pub const called_off = "As you were! The Hurry is called off."
 
+pub table greeting(is_poster_lost: Bool, is_billing_lost: Bool) -> Str {
+  true  | _     => "Alas! The saved poster couldn't be read, so this one is blank."
+  false | true  => "Alas! The banner's words couldn't be read, so it has the usual ones."
+  false | false => welcome
+}
+
 pub fn on_reeling_in(passengers: Int) -> Text {
   "Reeled in, with {passengers.with_noun("passenger", "passengers")} sent home."
 }
