@@ -103,6 +103,7 @@ async function openCircus(send) {
   const banner = `document.querySelector(".printer input")`;
   return {
     send,
+    tell,
     run,
     waitFor,
     resize,
