@@ -45,16 +45,47 @@ async function showsTheInksAndTheStop(page, usualInks) {
   await page.click("Lights up");
 }
 
+// Every state that the page shows by its styles alone, with what turns it on or off for an element.
+const states = {
+  "[aria-pressed]": (it, isOn) => (it.ariaPressed = isOn),
+  "[aria-current]": (it, isOn) => (it.ariaCurrent = isOn && "step"),
+  "[aria-disabled]": (it, isOn) => (it.ariaDisabled = isOn),
+  "[role=switch]": (it, isOn) => (it.checked = isOn),
+  ".nib": (it, isOn) => it.classList.toggle("down", isOn),
+};
+
+async function showsEveryState(page) {
+  // This brings out the nib, at its widest.
+  await page.run(`document.querySelector(".poster").focus()`);
+  await page.tell("Input.dispatchKeyEvent", { type: "keyDown", key: "3" });
+  await page.waitFor(`document.querySelector(".nib") !== null`, true);
+  for (const [selector, turn] of Object.entries(states)) {
+    const all = `[...document.querySelectorAll("${selector}")]`;
+    const turnAll = (isOn) => page.run(`${all}.forEach(it => (${turn})(it, ${isOn}))`);
+    await turnAll(false);
+    const changed = await changedBy(page, selector, () => turnAll(true));
+    assert.equal(changed.length, await page.run(`${all}.length`), `each ${selector} should show`);
+  }
+}
+
+async function forceColors(page, theme) {
+  const features = [
+    { name: "forced-colors", value: "active" },
+    { name: "prefers-color-scheme", value: theme },
+  ];
+  await page.tell("Emulation.setEmulatedMedia", { features });
+}
+
 await visit("quit", async (page) => {
   for (const button of ["Lion", "Pause"]) await page.click(button);
   const usualInks = await middlesOfInks(page);
   assert.equal(new Set(usualInks).size, 7);
-  for (const theme of ["light", "dark"]) {
-    const features = [
-      { name: "forced-colors", value: "active" },
-      { name: "prefers-color-scheme", value: theme },
-    ];
-    await page.tell("Emulation.setEmulatedMedia", { features });
-    await showsTheInksAndTheStop(page, usualInks);
+
+  // The second check meddles with the page's elements, so it comes last.
+  for (const check of [showsTheInksAndTheStop, showsEveryState]) {
+    for (const theme of ["light", "dark"]) {
+      await forceColors(page, theme);
+      await check(page, usualInks);
+    }
   }
 });
