@@ -42,6 +42,8 @@ and there's nothing to redo. A poster holds 200 strokes, or about 60 times its o
   below, and they scroll together.
 - **If the browser's graphics restart,** the poster comes back by itself as soon as it can be drawn,
   paused or playing. A Save poster that's under way then jams and downloads nothing, so press it again.
+- **In a high-contrast theme,** the inks and the nib keep their own colors. The dipped ink has a ring,
+  and the current stop is filled in, both in the theme's color for text.
 
 ## Retouching
 

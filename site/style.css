@@ -169,6 +169,15 @@ body {
 .printer input { width: 100%; font-size: 12.5px; text-overflow: ellipsis; }
 .printer button { width: 100%; }
 
+/* A high-contrast theme drops backgrounds and shadows, which are all that these have to show. */
+@media (forced-colors: active) {
+  .inks button, .stop[aria-current="step"], .nib { forced-color-adjust: none; }
+  .inks button { border-color: CanvasText; }
+  .inks button:focus-visible { outline: 2px dashed Highlight; outline-offset: 6px; }
+  .inks [aria-pressed="true"] { box-shadow: 0 0 0 2px Canvas, 0 0 0 5px CanvasText; }
+  .stop[aria-current="step"] { background: CanvasText; color: Canvas; box-shadow: none; }
+}
+
 /* A touch screen's buttons have larger words, and here there's no margin for them to spill into. */
 @media (width <= 640px) {
   .buttons button { padding-inline: 4px; }
