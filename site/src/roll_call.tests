@@ -1,5 +1,7 @@
-import test_tabs { BrowserTab, css, wait }
-import ./gestures { announcement, click_at, color_on, draw_line, open_circus, vessel_count }
+import test_tabs { BrowserTab, becomes_true, css, wait }
+import ./gestures {
+  announcement, click_all, click_at, color_on, draw_line, open_circus, vessel_count,
+}
 
 with test_tabs
 
@@ -56,4 +58,40 @@ test "a click on a cell lights it and dims the rest, and a click on bare paper e
   wait(400ms)
   expect tab.is_visible("Follow a cell") and color_on(tab, "troupe", 900, 510).a == 0
   expect vessel_count(tab) == 0
+}
+
+// What the spotlight says of its cell, without the name or the trip.
+fn news(tab: BrowserTab) -> Text {
+  name = tab.texts(css(".spotlight strong"))[0]
+  tab.texts(css(".spotlight p"))[0][name.size + 1..].cut(',').0
+}
+
+test "through the lungs, the words say in turn where the cell is going, is and has been" {
+  set_time_limit(120s)
+  tab = open_circus()
+  click_all(tab, ["Pause", "Lion"])
+
+  // Cells 0 and 1 sit on either side of the gate, and go to different tents.
+  (x, name) = each((591.0, "The Great Globina"), (609.0, "Madame Ruby"))
+  click_at(tab, x, 648)
+  expect tab.texts(css(".spotlight strong")) == [name]
+  tab.click("Play")
+  expect becomes_true(9s, () => news(tab) == "drops through the right ventricle")
+  var heard = List<Text>()
+  while heard.last() != "bounds into the left atrium" {
+    wait(200ms)
+    words = news(tab)
+    if heard.last() != words { heard.push(words) }
+    is_in_lungs = not words.contains("ventricle") and not words.contains("atrium")
+    expect (tab.texts(css("[aria-current=step]")) == ["tent"]) == is_in_lungs
+    if is_in_lungs { expect counts(tab)[1] > 0 }
+  }
+
+  expect heard == [
+    "drops through the right ventricle",
+    "is on its way to a lung tent",
+    "collects oxygen in a lung tent",
+    "is carrying oxygen to the left heart",
+    "bounds into the left atrium",
+  ]
 }
