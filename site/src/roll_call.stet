@@ -1,6 +1,6 @@
 // Where the troupe is, and where the cell in the spotlight has got to.
 import ./rules/cell { Stage }
-import ./rules/commute { Stop, stage_name, stop_at }
+import ./rules/commute { Stop, news_of, stage_name, stop_at }
 import ./rules/troupe { troupe_size }
 import ./show
 
@@ -39,9 +39,10 @@ pub view RollCall() {
 view Spotlight() {
   <div class="spotlight">
     <p>
-      if show.star is some(number) and @star_stop is some(stop) {
+      if show.star is some(number) {
+        cell = show.circus.troupe.cells[number]
         <strong>{stage_name(number)}</strong>
-        " {stop.news}, on trip {show.circus.troupe.cells[number].trips + 1}."
+        " {news_of(number, cell.place, show.circus.poster.circuit)}, on trip {cell.trips + 1}."
       } else if show.is_retouching {
         "While Retouch is on, a click picks a vessel and not a cell."
       } else {

@@ -37,6 +37,9 @@ pub fn stop_at(place: Place, circuit: Circuit) -> Stop {
   }
 }
 
+// What the spotlight says of a cell.
+pub fn news_of(_: Int, place: Place, circuit: Circuit) -> Str { stop_at(place, circuit).news }
+
 // The way round, stop by stop. The only way on from a flight is into a vessel that someone drew.
 pub spec fn is_next_stop(before: Stop, after: Stop) -> Bool {
   before == after or match before {
