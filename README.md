@@ -44,6 +44,11 @@ and there's nothing to redo. A poster holds 200 strokes, or about 60 times its o
   paused or playing. A Save poster that's under way then jams and downloads nothing, so press it again.
 - **In a high-contrast theme,** the inks and the nib keep their own colors. The dipped ink has a ring,
   and the current stop is filled in, both in the theme's color for text.
+- **The spotlight's words go by where its cell is drawn.** In the lungs it's on its way to a tent,
+  then collects oxygen while it's inside or just at the door, and then carries that to the left heart.
+  The roll call counts all three as Lungs, and marks "tent".
+- A cell "files into the right atrium" from the moment that it leaves its seat. It "is fired from the
+  cannon" once it's out of the left ventricle, though the roll call marks "ventricle" up to the muzzle.
 
 ## Retouching
 

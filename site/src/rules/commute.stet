@@ -3,7 +3,7 @@ import ./cell { Place, Stage }
 import ./circuit { Circuit }
 import ./circus { Circus }
 import ./point { Point }
-import ./routes { location }
+import ./routes { location, lung_of }
 
 pub table Stop    | stage: Stage | label: Str  | news: Str {
   seat            | :right_heart | "seat"      | "waits ringside"
@@ -37,8 +37,22 @@ pub fn stop_at(place: Place, circuit: Circuit) -> Stop {
   }
 }
 
-// What the spotlight says of a cell.
-pub fn news_of(_: Int, place: Place, circuit: Circuit) -> Str { stop_at(place, circuit).news }
+// These are progresses through a room. Each lung's route reaches its tent's wall at its own time,
+// and on both a cell is full just outside the door.
+const reaching_tent = [0.29, 0.36]
+const leaving_tent = 0.6
+const leaving_ventricle = 0.33
+
+// What the spotlight says of a cell. Two of the stops reach well past the places that they name.
+pub fn news_of(number: Int, place: Place, circuit: Circuit) -> Str {
+  match place {
+    :inside(:tent, progress) if progress < reaching_tent[lung_of(number)] =>
+      "is on its way to a lung tent"
+    :inside(:tent, progress) if progress > leaving_tent => "is carrying oxygen to the left heart"
+    :inside(:barrel, progress) if progress > leaving_ventricle => Stop.flight.news
+    else => stop_at(place, circuit).news
+  }
+}
 
 // The way round, stop by stop. The only way on from a flight is into a vessel that someone drew.
 pub spec fn is_next_stop(before: Stop, after: Stop) -> Bool {

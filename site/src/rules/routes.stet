@@ -21,6 +21,8 @@ pub const left_atrium = curve([(46, 32), (54, 40), (38, 56)])
 pub const left_ventricle = curve([(38, 56), (36, 72), (24, 80)])
 pub const barrel = curve([(24, 80), (12, 60), (12, 20), (0, -10), (0, -112)])
 
+pub fn lung_of(number: Int) -> Int { number % 2 }
+
 pub fn location(number: Int, place: Place, circuit: Circuit) -> Point {
   match place {
     :seat => ring_center + seat(number)
@@ -45,7 +47,7 @@ fn in_room(number: Int, room: Room, progress: F64) -> Point {
     :right_atrium => along(vena_cava, progress) + elbow_room(number) * progress.powi(6)
     :right_ventricle =>
       along(right_ventricle, progress) + elbow_room(number) * (1.0 - progress.powi(3))
-    :tent => along(lungs[number % 2], progress)
+    :tent => along(lungs[lung_of(number)], progress)
     :left_atrium => along(left_atrium, progress) + elbow_room(number) * progress.sqrt()
     :left_ventricle => along(left_ventricle, progress) + elbow_room(number)
     :barrel => along(barrel, progress) + elbow_room(number) * (1.0 - progress).powi(4)
