@@ -205,7 +205,7 @@ body {
 
   /* A swipe on the poster draws, so it leaves a strip of the screen for the panel to scroll in. */
   @media (orientation: landscape) {
-    .circus { height: 100dvh; padding: 8px 0 0; }
+    .circus { gap: 16px; height: 100dvh; padding: 8px 0 0; }
     .poster { width: min(100% - 16px, 88dvh); }
     .panel { flex: 1; overflow-y: auto; padding-inline: 10px; }
   }
