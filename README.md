@@ -6,7 +6,7 @@ carries all the color, and every stroke competes for them.
 It's a web page written in Stet, whose pages are experimental. It has been tried only in Chromium.
 
     stet run --watch     # serves it at http://127.0.0.1:8080, and needs Node 22.15 or later
-    stet test --scripts  # the page tests and the crash test need Chromium
+    stet test --scripts  # the page tests and the scripts in test/ need Chromium
     stet prove
 
 ## How to use it
@@ -123,6 +123,12 @@ poster, and again after an act and new words, and finds each change on the next 
 above were measured by hand. Page tests cover older saves, damaged ones, a full device and several
 tabs. A power cut, a phone, and a crash with several tabs open or a full disk weren't tried.
 
+## Limits
+
+- **A Remove is final after a reload or another tab's change.** Undo then takes off the newest vessel
+  that's left, and doesn't bring back the removed one.
+- **H and P don't work on a Russian keyboard layout.** The Hurry and Pause buttons do.
+
 ## The rules it keeps
 
 A *road* is a vessel, a flight from the cannon to a vessel, or a vein that leads home.
@@ -194,6 +200,17 @@ proved of the page itself: Clear happens only after a yes.
   that reopening the same strokes gives.
 - Only tested: that this is also the color that waiting brings, and that it then stays. So are
   whether and how soon a Hurry finishes, and what calls one off.
+
+**A finger can always reach every control without drawing.**
+- Only tested, on emulated touch screens: the fit at 252 sizes, and swipes to every control at six.
+
+**The page never looks wiped while it has your poster, and tells you if that can't be read.**
+- Only tested. test/graphics.mjs restarts a real Chromium's graphics four times running, and page
+  tests open damaged saves. While the browser can't draw at all, the poster is still missing.
+
+**The spotlight's words agree with where its cell is shown.**
+- Only tested: for every cell, at each hundredth of its way through each part of the ring.
+  test/contrast.mjs tests that the current stop and the inks show in high-contrast themes.
 
 ### Smaller rules
 
