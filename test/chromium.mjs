@@ -17,6 +17,9 @@ const types = { ".html": "text/html", ".css": "text/css", ".js": "text/javascrip
 // In milliseconds.
 const patience = 30_000;
 
+// An expression for the page to work out.
+export const ringmaster = `document.querySelector(".ringmaster").textContent`;
+
 const server = createServer(async (request, response) => {
   const file = join(SITE, request.url === "/" ? "index.html" : request.url);
   const body = await readFile(file).catch(() => null);

@@ -1,46 +1,11 @@
 #!/usr/bin/env node
 // Restarts a real Chromium's graphics, which wipes every canvas, and expects the poster to come back.
 import assert from "node:assert/strict";
-import { setTimeout as sleep } from "node:timers/promises";
-import { difference, visit } from "./chromium.mjs";
-
-// These put the canvases on a GPU, which is drawn in software.
-const flags = [
-  "--enable-gpu",
-  "--use-gl=angle",
-  "--use-angle=swiftshader",
-  "--enable-unsafe-swiftshader",
-  "--ignore-gpu-blocklist",
-  "--enable-gpu-rasterization",
-];
-
-// That GPU is slow, so the window is small.
-const size = [700, 400];
-
-// In milliseconds.
-const timeToRepaint = 2000;
+import { difference, ringmaster, visit } from "./chromium.mjs";
+import { flags, restartGraphics, size } from "./gpu.mjs";
 
 // The GPU doesn't always round the paper's specks the same way, even for the same painting.
 const rounding = 2;
-
-const ringmaster = `document.querySelector(".ringmaster").textContent`;
-
-// Returns when the page has had its time since the browser gave back the last canvas.
-async function restartGraphics(page, meanwhile = () => {}) {
-  await page.run(`{
-    window.lost = new Set();
-    window.isBack = false;
-    for (const canvas of document.querySelectorAll("canvas")) {
-      canvas.oncontextlost = () => lost.add(canvas);
-      canvas.oncontextrestored = () => (isBack = lost.delete(canvas) && lost.size === 0);
-    }
-  }`);
-  await page.send("Browser.crashGpuProcess");
-  await page.waitFor("isBack || lost.size > 0", true);
-  await meanwhile();
-  await page.waitFor("isBack", true);
-  await sleep(timeToRepaint);
-}
 
 // Five frames are enough for every layer of these posters to catch up.
 async function catchUp(page) {
@@ -102,28 +67,6 @@ async function alwaysShowsWhatItWouldPaintAfresh(page) {
   }
 }
 
-// Save poster paints on a canvas of its own. This holds it up there until the restart has come.
-async function neverSavesAWipedPicture(page) {
-  await page.resize(...size);
-  await page.click("Pause");
-  await page.run(`{
-    window.downloads = 0;
-    HTMLAnchorElement.prototype.click = () => (downloads += 1);
-    const toBlob = HTMLCanvasElement.prototype.toBlob;
-    HTMLCanvasElement.prototype.toBlob = function (...args) {
-      window.finishSaving = () => toBlob.apply(this, args);
-    };
-  }`);
-  await page.click("Save poster");
-  await page.waitFor("typeof finishSaving", "function");
-  await restartGraphics(page, () => page.run("finishSaving()"));
-  await page.waitFor(`${ringmaster}.startsWith("Roll up!")`, false);
-  assert.deepEqual(await page.run(`[${ringmaster}, downloads]`), [
-    "The press has jammed. This browser couldn't make the picture.",
-    0,
-  ]);
-}
-
 // Chromium gives up on its GPU at the third restart, and hands back canvases of another kind.
 async function outlastsFourRestarts(page) {
   await bringsBackTheLionAndTheBlankPoster(page);
@@ -131,4 +74,3 @@ async function outlastsFourRestarts(page) {
 }
 
 await visit("quit", outlastsFourRestarts, flags);
-await visit("quit", neverSavesAWipedPicture, flags);
