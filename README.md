@@ -128,6 +128,8 @@ tabs. A power cut, a phone, and a crash with several tabs open or a full disk we
 - **A Remove is final after a reload or another tab's change.** Undo then takes off the newest vessel
   that's left, and doesn't bring back the removed one.
 - **H and P don't work on a Russian keyboard layout.** The Hurry and Pause buttons do.
+- **In an upright window, a very broad touch on the panel's top edge can draw.**
+- **The notice that the device is full covers the panel's smallest strip** until it's dismissed.
 
 ## The rules it keeps
 
