@@ -1,5 +1,8 @@
-import test_tabs { BrowserTab, TestColor, css, open_blank_tab, wait }
-import ./gestures { announcement, color_on, draw_line, open_circus, vessel_count }
+import test_tabs { TestColor, css, wait }
+import ./gestures {
+  announcement, banner, color_on, draw_line, open_circus, open_touch_screen, press_keys, readout,
+  vessel_count,
+}
 
 with test_tabs
 
@@ -16,14 +19,11 @@ test "the poster fits the window, and is painted again when that's resized" {
 
 test "the poster, Hurry, the inks and the controls for retouching are in view together" {
   (width, is_touched) = each((1280, false), (1280, true), (390, true))
-  tab = open_blank_tab()
-  if is_touched { tab.add_touch_screen() }
-  tab.visit("/")
-  tab.set_frame_rate(5)
+  tab = if is_touched { open_touch_screen() } else { open_circus() }
   tab.resize(width, 800)
   draw_line(tab, 100, 300, 300, 200ms)
   for control in ["Retouch", "Busiest", "Teal", "Re-ink", "Hurry"] { tab.tap(control) }
-  expect tab.texts(css(".picked")) == ["Vessel 1 of 1: a teal hairline with 100%"]
+  expect readout(tab) == "Vessel 1 of 1: a teal hairline with 100%"
   for part in [".poster", ".tools", ".retouching", ".inks"] {
     box = tab.bounding_box(css(part))
     expect box.y >= 0.0
@@ -43,13 +43,13 @@ test "the hints show only while the poster is blank" {
 
 test "the keys work again once you go from the banner's field back to drawing" {
   tab = open_circus()
-  tab.type("Words on the banner", "Tonight only")
+  tab.type(banner, "Tonight only")
   draw_line(tab, 100, 300, 300, 200ms)
   expect vessel_count(tab) == 1
   tab.press("ctrl+z")
   tab.press("p")
   expect vessel_count(tab) == 0 and tab.is_visible("Play")
-  expect tab.value("Words on the banner") == "Tonight only"
+  expect tab.value(banner) == "Tonight only"
 }
 
 test "holding P pauses the show once, and the next press plays it" {
@@ -109,12 +109,8 @@ test "the page survives being prodded at random" {
 
 test "the keyboard alone can draw a vessel" {
   tab = open_circus()
-  for key in ["tab", "space", "right", "right", "right", "right", "space"] { tab.press(key) }
+  press_keys(tab, "tab space right right right right space")
   expect vessel_count(tab) == 1
-}
-
-fn press_keys(tab: BrowserTab, keys: Str) {
-  for key in keys.split(' ') { tab.press(key) }
 }
 
 // The keys' nib starts at (240, 500). An arrow moves it by 10, or with Shift by 40.

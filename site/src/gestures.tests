@@ -1,11 +1,41 @@
-// What the page tests do to the poster, and read from it, all in the poster's own units.
-import test_tabs { BrowserTab, TestColor, css, open_tab, wait }
+// What the page tests share. Places on the poster are in its own units, and not in pixels.
+import json
+import test_tabs { BrowserTab, TestColor, css, open_blank_tab, open_tab, wait }
+import ./rules/stroke { Stroke }
+
+pub const banner = "Words on the banner"
+pub const house_words = "200 red cells ★ one heart ★ no intermission"
+pub const full_device = "Your changes couldn't be saved on this device."
 
 pub fn open_circus(browser: Str = "tab") -> BrowserTab {
   tab = open_tab("/", browser: browser)
   tab.set_frame_rate(5)
   tab
 }
+
+pub fn open_touch_screen() -> BrowserTab {
+  tab = open_blank_tab()
+  tab.add_touch_screen()
+  tab.visit("/")
+  tab.set_frame_rate(5)
+  tab
+}
+
+pub fn open_with(strokes: List<Stroke>) -> BrowserTab {
+  tab = open_circus()
+  store_poster(tab, strokes)
+  tab
+}
+
+// This doesn't use the page's own type for a save, so a change to that can't go unnoticed.
+pub fn save_of(strokes: List<Stroke>) -> Text { "\{\"strokes\":{json.encode(strokes)}}" }
+
+// Saves a poster as another tab would. A tab that's frozen doesn't hear of it.
+pub fn store_poster(tab: BrowserTab, strokes: List<Stroke>, is_heard: Bool = true) {
+  tab.store(:unsent, "poster", save_of(strokes), is_heard: is_heard)
+}
+
+pub fn stored_poster(tab: BrowserTab) -> Text? { tab.stored(:unsent, "poster") }
 
 pub fn scale_of(tab: BrowserTab) -> F64 { tab.bounding_box(css(".poster")).width / 1200.0 }
 
@@ -14,7 +44,13 @@ pub fn color_on(tab: BrowserTab, layer: Str, x: F64, y: F64) -> TestColor {
   tab.color_at(css("canvas.{layer}"), x * scale, y * scale)
 }
 
+// The colors across a vessel that runs along y = 300, and across its wash.
+pub fn cross_section(tab: BrowserTab) -> List<TestColor> {
+  List.filled_by(8, i => color_on(tab, "drawing", 250, 300.0 + F64(i) * 5.0))
+}
+
 pub const crimson = TestColor { r: 204, g: 24, b: 46, a: 255 }
+pub const gold = TestColor { r: 236, g: 164, b: 10, a: 255 }
 pub const uninked = TestColor { r: 250, g: 240, b: 216, a: 255 }
 
 pub fn point_to(tab: BrowserTab, x: F64, y: F64) {
@@ -47,4 +83,12 @@ pub fn click_all(tab: BrowserTab, buttons: [Str]) {
   for button in buttons { tab.click(button) }
 }
 
+pub fn clear_poster(tab: BrowserTab) { click_all(tab, ["Clear", "Clear it"]) }
+
+// The keys are separated by spaces, as in "tab space shift+right".
+pub fn press_keys(tab: BrowserTab, keys: Str) {
+  for key in keys.split(' ') { tab.press(key) }
+}
+
+// The line under Retouch.
 pub fn readout(tab: BrowserTab) -> Text { tab.texts(css(".picked"))[0] }

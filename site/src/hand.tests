@@ -1,7 +1,7 @@
 import test_tabs { BrowserTab, css, wait }
 import ./gestures {
-  announcement, color_on, crimson, draw_line, open_circus, point_to, scale_of, uninked,
-  vessel_count,
+  announcement, click_all, color_on, crimson, draw_line, open_circus, point_to, scale_of,
+  stored_poster, uninked, vessel_count,
 }
 
 with test_tabs
@@ -148,7 +148,7 @@ test "an interrupted stroke is the same vessel as one that's lifted there, and i
   slide_finger(tab)
   interrupt_finger(tab, how)
   expect vessel_count(tab) == 1 and announcement(tab) == announcement(lifted)
-  expect tab.stored(:unsent, "poster") == lifted.stored(:unsent, "poster")
+  expect stored_poster(tab) == stored_poster(lifted)
   tab.reload()
   expect vessel_count(tab) == 1
 }
@@ -172,7 +172,7 @@ test "an interrupted stroke is one step, even with a palm down, and Undo restore
   tab.cancel_touch()
   wait(5s)
   expect vessel_count(tab) == 2 and color_on(tab, "drawing", 250, 700) != crimson
-  for button in ["Pause", "Undo"] { tab.click(button) }
+  click_all(tab, ["Pause", "Undo"])
   expect vessel_count(tab) == 1 and color_on(tab, "drawing", 250, 700) == crimson
 }
 
@@ -188,10 +188,10 @@ test "losing the focus ends the mouse's stroke for good, unless Escape has dropp
   vessels = if escapes { 0 } else { 1 }
   expect vessel_count(tab) == vessels
 
-  saved = tab.stored(:unsent, "poster")
+  saved = stored_poster(tab)
   tab.point_at(css(".poster"), 280, 400)
   tab.pointer_up()
-  expect vessel_count(tab) == vessels and tab.stored(:unsent, "poster") == saved
+  expect vessel_count(tab) == vessels and stored_poster(tab) == saved
 }
 
 // On a phone, the first of these would pick a cell if it lifted, and the second would draw a speck.

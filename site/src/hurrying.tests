@@ -1,6 +1,8 @@
-import json
 import test_tabs { BrowserTab, TestColor, becomes_true, css, wait }
-import ./gestures { announcement, click_all, open_circus, readout, scale_of, uninked, vessel_count }
+import ./gestures {
+  announcement, banner, click_all, gold, open_circus, open_with, press_keys, readout, scale_of,
+  store_poster, stored_poster, uninked, vessel_count,
+}
 import ./rules/acts { Act }
 import ./rules/ringmaster
 import ./rules/samples { hatching, line }
@@ -94,7 +96,7 @@ test "a re-inked vessel is hurried to gold, and the pick and the spotlight stay"
   wait(400ms)
 
   after = colors_of(tab, Act.seal.strokes())
-  expect after[0] == TestColor { r: 236, g: 164, b: 10, a: 255 } and after[1..] == before[1..]
+  expect after[0] == gold and after[1..] == before[1..]
   expect readout(tab) == "Vessel 1 of 14: a gold lane with 22%"
   expect tab.texts(css(".spotlight strong")) == [star]
 }
@@ -120,8 +122,7 @@ test "Undo still brings back a partial color after a Hurry, and a Hurry leaves R
 test "the Lion and 160 hairlines show their settled color within two seconds" {
   set_time_limit(180s)
   strokes = hatching() + Act.lion.strokes()
-  tab = open_circus()
-  tab.store(:unsent, "poster", "\{\"strokes\":{json.encode(hatching())}}")
+  tab = open_with(hatching())
   click_all(tab, ["Lion", "Hurry"])
   expect becomes_true(1800ms, () => announcement(tab) == ringmaster.color_is_in)
   wait(200ms)
@@ -135,8 +136,7 @@ test "the Lion and 160 hairlines show their settled color within two seconds" {
 test "a poster that's too full to paint often still shows the end of a Hurry promptly" {
   set_time_limit(120s)
   rules = List.filled_by(60, i => line(50, F64(60 + i * 13), 1150, F64(60 + i * 13), width: 2.2))
-  tab = open_circus()
-  tab.store(:unsent, "poster", "\{\"strokes\":{json.encode(rules)}}")
+  tab = open_with(rules)
   click_all(tab, ["Fat shortcut", "Hurry"])
   expect finishes_in_time(tab)
   wait(400ms)
@@ -150,9 +150,9 @@ test "a Hurry saves nothing, and another tab keeps its pick" {
   (first, second) = (open_circus(), open_circus())
   click_all(first, ["Seal", "Pause"])
   click_all(second, ["Retouch", "Next", "Next", "Next", "Next", "Next"])
-  saved = first.stored(:unsent, "poster") else panic("it was saved")
+  saved = stored_poster(first) else panic("it was saved")
   click_all(first, ["Play", "Hurry"])
-  expect finishes_in_time(first) and first.stored(:unsent, "poster") == saved
+  expect finishes_in_time(first) and stored_poster(first) == saved
   expect readout(second).starts_with("Vessel 5 of 14:")
 }
 
@@ -160,10 +160,10 @@ test "an H in the banner's words hurries nothing" {
   tab = open_circus()
   tab.click("Lion")
   remark = announcement(tab)
-  tab.type("Words on the banner", "")
-  for key in ["h", "o", "o", "p"] { tab.press(key) }
+  tab.type(banner, "")
+  press_keys(tab, "h o o p")
   wait(2s)
-  expect tab.value("Words on the banner") == "hoop"
+  expect tab.value(banner) == "hoop"
   expect tab.is_enabled("Hurry") and announcement(tab) == remark
 }
 
@@ -197,7 +197,7 @@ test "Escape, switching Pause, or any change to the poster calls off a Hurry" {
     :act => tab.click("Fat shortcut")
     :retouch => tab.click("Squeeze")
     :undo => tab.click("Undo")
-    :other_tab => tab.store(:unsent, "poster", `{"strokes":[]}`)
+    :other_tab => store_poster(tab, [])
   }
 
   // A change in this tab has a remark of its own.

@@ -1,26 +1,27 @@
 // What the ringmaster says as the page opens, on saves that are sound and saves that aren't.
 import test_tabs { BrowserTab, TabStorageArea, open_blank_tab, wait }
-import ./gestures { announcement, click_all, open_circus, vessel_count }
+import ./gestures {
+  announcement, banner, clear_poster, house_words, open_circus, save_of, stored_poster,
+  vessel_count,
+}
 import ./rules/ringmaster { welcome }
 
 with test_tabs
 
-const banner = "Words on the banner"
-const house_words = "200 red cells ★ one heart ★ no intermission"
 const no_poster = "Alas! The saved poster couldn't be read, so this one is blank."
 const no_words = "Alas! The banner's words couldn't be read, so it has the usual ones."
 
 test "a Seal that's cut short is owned up to at each opening, until it has been replaced" {
   tab = open_circus()
   tab.click("Seal")
-  sound = tab.stored(:unsent, "poster") else panic("the Seal was saved")
+  sound = stored_poster(tab) else panic("the Seal was saved")
   damaged = sound.first_bytes(sound.size - 200)
   tab.store(:unsent, "poster", damaged)
   for _ in 0..2 {
     tab.reload()
     wait(1s)
     expect vessel_count(tab) == 0 and announcement(tab) == no_poster
-    expect tab.stored(:unsent, "poster") == damaged and tab.stored_keys(:unsent) == ["poster"]
+    expect stored_poster(tab) == damaged and tab.stored_keys(:unsent) == ["poster"]
   }
 
   tab.click("Fat shortcut")
@@ -31,7 +32,8 @@ test "a Seal that's cut short is owned up to at each opening, until it has been 
 test "a first visit gets the usual welcome, and so does a reload after Clear" {
   tab = open_circus()
   expect announcement(tab) == welcome
-  click_all(tab, ["Seal", "Clear", "Clear it"])
+  tab.click("Seal")
+  clear_poster(tab)
   tab.reload()
   expect vessel_count(tab) == 0 and announcement(tab) == welcome
 }
@@ -116,7 +118,7 @@ test "he stops saying so when a readable save arrives" {
   for key in ["poster", "billing"] { keep(tab, area, key, :damaged) }
   tab.reload()
   expect announcement(tab) == no_poster
-  (poster, vessels) = each((dash, 1), (`{"strokes":[]}`, 0))
+  (poster, vessels) = each((dash, 1), (save_of([]), 0))
   tab.store(arrives_in, "poster", poster)
   expect vessel_count(tab) == vessels and announcement(tab) == no_words
   keep(tab, arrives_in, "billing", :sound)

@@ -1,5 +1,5 @@
 import test_tabs { TestColor, becomes_true, wait }
-import ./gestures { color_on, draw_line, open_circus, vessel_count }
+import ./gestures { banner, color_on, draw_line, open_circus, vessel_count }
 
 with test_tabs
 
@@ -32,10 +32,10 @@ test "a partly undone act is made whole by its button, in one step" {
 
 test "the banner goes when it has no words, and typing a P there doesn't pause the show" {
   tab = open_circus()
-  tab.type("Words on the banner", "p")
+  tab.type(banner, "p")
   wait(400ms)
   expect color_on(tab, "trim", 300, 845).a == 255 and tab.is_visible("Pause")
-  tab.type("Words on the banner", " ")
+  tab.type(banner, " ")
   wait(400ms)
   expect color_on(tab, "trim", 300, 845).a == 0
 }

@@ -1,12 +1,11 @@
-import json
 import test_tabs { BrowserTab, TestColor, becomes_true, css, wait }
 import ./gestures {
-  announcement, click_all, click_at, color_on, draw_line, open_circus, readout, scale_of, uninked,
-  vessel_count,
+  announcement, click_all, click_at, color_on, draw_line, gold, open_circus, open_with, press_keys,
+  readout, scale_of, stored_poster, uninked, vessel_count,
 }
 import ./rules/acts { Act }
 import ./rules/ringmaster
-import ./rules/samples { line }
+import ./rules/samples { line, specks }
 import ./rules/stroke { Stroke }
 
 with test_tabs
@@ -14,19 +13,15 @@ with test_tabs
 const unpicked = "No vessel is picked. Click one on the poster."
 const limelight = TestColor { r: 61, g: 245, b: 255, a: 255 }
 
-fn save_of(strokes: List<Stroke>) -> Text { "\{\"strokes\":{json.encode(strokes)}}" }
-
-// Opens a poster with these strokes, and turns Retouch on.
-fn open_with(strokes: List<Stroke>) -> BrowserTab {
-  tab = open_circus()
-  tab.store(:unsent, "poster", save_of(strokes))
+fn open_retouching(strokes: List<Stroke>) -> BrowserTab {
+  tab = open_with(strokes)
   tab.click("Retouch")
   tab
 }
 
 test "a click picks a vessel under the ring, which shows across it but not in the saved picture" {
   set_time_limit(120s)
-  tab = open_with(Act.lion.strokes() + [line(600, 310, 600, 690, width: 28.0)])
+  tab = open_retouching(Act.lion.strokes() + [line(600, 310, 600, 690, width: 28.0)])
   tab.click("Pause")
   for saves, x in [600.0, 1000.0] {
     remark = announcement(tab)
@@ -47,7 +42,7 @@ test "a click picks a vessel under the ring, which shows across it but not in th
 }
 
 test "on any screen, a tap reaches 24 pixels to a wall and never draws, and a drag still does" {
-  tab = open_with([line(100, 300, 400, 300, width: 28.0)])
+  tab = open_retouching([line(100, 300, 400, 300, width: 28.0)])
   tab.resize(each(390, 1280), 800)
   (x, wall) = (200.0 * scale_of(tab), 314.0 * scale_of(tab))
   for gap in [25.0, 23.0] {
@@ -62,7 +57,9 @@ test "on any screen, a tap reaches 24 pixels to a wall and never draws, and a dr
 }
 
 test "Previous and Next go round, and the nib's Enter picks from any distance" {
-  tab = open_with([line(900, 200, 1100, 200), line(900, 500, 1100, 500), line(900, 800, 1100, 800)])
+  tab = open_retouching([
+    line(900, 200, 1100, 200), line(900, 500, 1100, 500), line(900, 800, 1100, 800),
+  ])
   for (button, number) in [("Previous", 3), ("Next", 1), ("Next", 2), ("Busiest", 3)] {
     tab.click(button)
     expect readout(tab) == "Vessel {number} of 3: a crimson lane with 33%"
@@ -76,7 +73,7 @@ type Ending = escape | switch_off | undo | other_tab
 
 test "a pick ends for good with Escape, the switch, its vessel's going, or another tab's change" {
   set_time_limit(120s)
-  tab = open_with([line(100, 700, 400, 700), line(100, 300, 400, 300)])
+  tab = open_retouching([line(100, 700, 400, 700), line(100, 300, 400, 300)])
   tab.click("Previous")
   expect color_on(tab, "pick", 250, 308.7) == limelight
   match each(Ending.all) {
@@ -94,7 +91,7 @@ const pickers: List<Text> = ["Previous", "Busiest", "Next"]
 const tools: List<Text> = ["Squeeze", "Widen", "Re-ink", "Remove"]
 
 test "the buttons wait for Retouch, for a vessel and for a pick" {
-  tab = open_with([])
+  tab = open_retouching([])
   click_at(tab, 200, 300)
   expect (pickers + tools).all(it => tab.is_disabled(it))
   expect readout(tab) == "There's no vessel to pick yet."
@@ -128,7 +125,7 @@ test "Busiest finds the shortcut, which is squeezed to a hairline and widened ba
 
 test "Remove reels in just the picked vessel, and a pick keeps to its own through Undo and Redo" {
   set_time_limit(120s)
-  tab = open_with(Act.shortcut.strokes() + Act.lion.strokes())
+  tab = open_retouching(Act.shortcut.strokes() + Act.lion.strokes())
   click_all(tab, ["Pause", "Next"])
   plum = color_on(tab, "drawing", 548, 242)
   tab.click("Remove")
@@ -145,7 +142,7 @@ test "Remove reels in just the picked vessel, and a pick keeps to its own throug
 test "a re-inked vessel is bare until cells turn it gold, and picking is no Undo step" {
   set_time_limit(120s)
   back = Act.seal.strokes()[0].dabs[30].at
-  tab = open_with(Act.seal.strokes())
+  tab = open_retouching(Act.seal.strokes())
   click_all(tab, ["Pause", "Next", "Gold"])
   cobalt = color_on(tab, "drawing", back.x, back.y)
   picked = readout(tab)
@@ -157,18 +154,12 @@ test "a re-inked vessel is bare until cells turn it gold, and picking is no Undo
   tab.click("Undo")
   expect color_on(tab, "drawing", back.x, back.y) == cobalt and readout(tab) == picked
   click_all(tab, ["Next", "Redo", "Play"])
-  gold = TestColor { r: 236, g: 164, b: 10, a: 255 }
   expect becomes_true(30s, () => color_on(tab, "drawing", back.x, back.y) == gold)
 }
 
 test "a retouched Seal is still whole, and a removed vessel leaves just the room to bring it back" {
   set_time_limit(120s)
-  dashes = List.filled_by(186, i => {
-    (x, y) = (F64(60 + i % 7 * 50), F64(180 + i / 7 * 22))
-    line(x, y, x + 20.0, y, width: 3.0)
-  })
-
-  tab = open_with(Act.seal.strokes() + dashes)
+  tab = open_retouching(Act.seal.strokes() + specks(186))
   click_all(tab, ["Next", "Squeeze", "Squeeze", "Squeeze", "Squeeze", "Next", "Re-ink"])
   expect tab.is_disabled("Seal")
   tab.reload()
@@ -186,28 +177,28 @@ test "a retouched Seal is still whole, and a removed vessel leaves just the room
 
 test "tabs share a retouch, and one that slept through it catches up and skips its own" {
   set_time_limit(120s)
-  (first, awake) = (open_with(Act.seal.strokes()), open_circus())
+  (first, awake) = (open_retouching(Act.seal.strokes()), open_circus())
   click_all(first, ["Next", "Next", "Remove"])
   expect vessel_count(awake) == 13
-  theirs = first.stored(:unsent, "poster") else panic("it was saved")
+  theirs = stored_poster(first) else panic("it was saved")
 
   asleep = open_circus(browser: "other")
   click_all(asleep, ["Seal", "Retouch", "Next", "Next", "Next", "Next", "Next"])
   asleep.store(:unsent, "poster", theirs, is_heard: false)
   asleep.click(each("Remove", "Squeeze"))
   expect vessel_count(asleep) == 13 and readout(asleep) == unpicked
-  expect announcement(asleep) == ringmaster.caught_up and asleep.stored(:unsent, "poster") == theirs
+  expect announcement(asleep) == ringmaster.caught_up and stored_poster(asleep) == theirs
 }
 
 test "a button that disables itself keeps the focus, and further presses do nothing" {
   set_time_limit(120s)
-  tab = open_with([line(100, 300, 400, 300, width: 2.5)])
+  tab = open_retouching([line(100, 300, 400, 300, width: 2.5)])
   click_all(tab, ["Pause", "Next", "Teal"])
   for button in tools + ["Undo", "Redo", "Seal"] {
     tab.focus(button)
     while tab.is_enabled(button) { tab.press("enter") }
     before = tab.screen()
-    for key in ["enter", "space"] { tab.press(key) }
+    press_keys(tab, "enter space")
     expect tab.is_focused(button) and tab.screen() == before
   }
 }
@@ -216,7 +207,7 @@ test "the keyboard alone can retouch, and its shortcuts work from the switch" {
   tab = open_circus()
   tab.press_in("Fat shortcut", "enter")
   tab.focus("Pause")
-  for key in ["tab", "space", "tab", "enter", "tab", "tab", "tab", "enter"] { tab.press(key) }
+  press_keys(tab, "tab space tab enter tab tab tab enter")
   expect announcement(tab) == "Squeezed! Vessel 1 is 1 notch in: a plum highway with 100%."
   tab.press_in("Retouch", "ctrl+z")
   tab.press("p")

@@ -1,7 +1,7 @@
 // How the page fits a touch screen, and what a finger can do on it.
 import random
-import test_tabs { BoundingBox, BrowserTab, css, open_blank_tab }
-import ./gestures { vessel_count }
+import test_tabs { BoundingBox, BrowserTab, css }
+import ./gestures { open_touch_screen, vessel_count }
 
 with test_tabs
 
@@ -18,13 +18,7 @@ fn sized(tab: BrowserTab, width: Int, height: Int) -> Phone {
   Phone { tab, screen: BoundingBox { x: 0, y: 0, width: F64(width), height: F64(height) } }
 }
 
-fn open_phone(width: Int, height: Int) -> Phone {
-  tab = open_blank_tab()
-  tab.add_touch_screen()
-  tab.visit("/")
-  tab.set_frame_rate(5)
-  sized(tab, width, height)
-}
+fn open_phone(width: Int, height: Int) -> Phone { sized(open_touch_screen(), width, height) }
 
 fn is_within(inner: BoundingBox, outer: BoundingBox) -> Bool {
   outer.x <= inner.x <= outer.x + outer.width - inner.width

@@ -1,19 +1,12 @@
 import test_tabs { BrowserTab, TestColor, becomes_true, css, open_blank_tab, wait }
-import ./rules/samples { line }
 import ./gestures {
-  color_on, crimson, draw_line, open_circus, point_to, announcement, uninked, vessel_count,
+  announcement, banner, clear_poster, click_all, color_on, crimson, cross_section, draw_line,
+  full_device, house_words, open_circus, open_with, point_to, save_of, store_poster, stored_poster,
+  uninked, vessel_count,
 }
+import ./rules/samples { line, specks }
 
 with test_tabs
-
-// The colors across a vessel that runs along y = 300, and across its wash.
-fn cross_section(tab: BrowserTab) -> List<TestColor> {
-  List.filled_by(8, i => color_on(tab, "drawing", 250, 300.0 + F64(i) * 5.0))
-}
-
-fn clear_poster(tab: BrowserTab) {
-  for button in ["Clear", "Clear it"] { tab.click(button) }
-}
 
 test "a fat shortcut drains a vessel, and Undo brings back the very same color" {
   tab = open_circus()
@@ -80,9 +73,9 @@ test "a reload keeps the poster and its banner, and Undo still works" {
   wait(9s)
   before = cross_section(tab)
   tab.click("Fat shortcut")
-  tab.type("Words on the banner", "Pip's poster")
+  tab.type(banner, "Pip's poster")
   tab.reload()
-  expect vessel_count(tab) == 2 and tab.value("Words on the banner") == "Pip's poster"
+  expect vessel_count(tab) == 2 and tab.value(banner) == "Pip's poster"
   expect tab.is_disabled("Fat shortcut")
   tab.click("Undo")
   wait(400ms)
@@ -91,7 +84,7 @@ test "a reload keeps the poster and its banner, and Undo still works" {
 
 test "after a reload, an act is undone a stroke at a time, and Redo and a Clear are forgotten" {
   tab = open_circus()
-  for button in ["Seal", "Fat shortcut", "Undo"] { tab.click(button) }
+  click_all(tab, ["Seal", "Fat shortcut", "Undo"])
   expect tab.is_enabled("Redo")
   tab.reload()
   expect tab.is_disabled("Redo")
@@ -105,14 +98,14 @@ test "after a reload, an act is undone a stroke at a time, and Redo and a Clear 
 
 test "one stray click on Clear, and then a reload, doesn't lose the poster" {
   tab = open_circus()
-  for button in ["Seal", "Clear"] { tab.click(button) }
+  click_all(tab, ["Seal", "Clear"])
   tab.reload()
   expect vessel_count(tab) == 14
 }
 
 test "a Clear does nothing if it's declined, or if another tab gets there first" {
   (first, second) = (open_circus(), open_circus())
-  for button in ["Seal", "Clear", "Cancel"] { first.click(button) }
+  click_all(first, ["Seal", "Clear", "Cancel"])
   expect vessel_count(first) == 14
   first.click("Clear")
   clear_poster(second)
@@ -122,7 +115,7 @@ test "a Clear does nothing if it's declined, or if another tab gets there first"
 
 test "an Undo and a Redo are each saved" {
   tab = open_circus()
-  for button in ["Seal", "Undo", "Redo"] { tab.click(button) }
+  click_all(tab, ["Seal", "Undo", "Redo"])
   tab.reload()
   expect vessel_count(tab) == 14
   tab.click("Undo")
@@ -164,7 +157,7 @@ test "two tabs share one poster, even while its cells are out" {
 
 test "a tab that slept through another's Seal doesn't erase it by drawing" {
   tab = open_circus()
-  tab.store(:unsent, "poster", json.encode(Saved { strokes: Act.seal.strokes() }), is_heard: false)
+  store_poster(tab, Act.seal.strokes(), is_heard: false)
   tab.click("Fat shortcut")
   tab.reload()
   expect vessel_count(tab) == 15
@@ -177,21 +170,21 @@ test "no change takes away work that its tab hasn't shown, and a new stroke goes
   tab = open_circus()
   for y in [300.0, 400.0] { draw_line(tab, 100, y, 100, 200ms) }
   tab.click("Undo")
-  tab.store(:unsent, "poster", json.encode(Saved { strokes: theirs }), is_heard: false)
+  store_poster(tab, theirs, is_heard: false)
 
   if button == "Clear" { clear_poster(tab) } else { tab.click(button) }
-  var strokes: List<Stroke> = theirs
+  var strokes: List<Stroke> = copy theirs
   if button == "Fat shortcut" { strokes += Act.shortcut.strokes() }
   expect vessel_count(tab) == strokes.size
-  expect tab.stored(:unsent, "poster") == json.encode(Saved { strokes })
+  expect stored_poster(tab) == save_of(strokes)
 }
 
 test "a tab that slept through some or all of another's Seal adds no second copy of it" {
   theirs = Act.seal.strokes()[..each(11, 14)]
   tab = open_circus()
-  tab.store(:unsent, "poster", json.encode(Saved { strokes: theirs }), is_heard: false)
+  store_poster(tab, theirs, is_heard: false)
   tab.click("Seal")
-  expect tab.stored(:unsent, "poster") == json.encode(Saved { strokes: Act.seal.strokes() })
+  expect stored_poster(tab) == save_of(Act.seal.strokes())
   expect (announcement(tab) == ringmaster.caught_up) == (theirs.size == 14)
 
   // With nothing to add, the button leaves no empty step for Undo.
@@ -206,33 +199,27 @@ fn neck_colors(tab: BrowserTab) -> List<TestColor> {
 
 test "a mended Seal is the same as a new one, and Undo brings back the color that its part had" {
   set_time_limit(120s)
-  tab = open_circus()
-  tab.store(:unsent, "poster", json.encode(Saved { strokes: Act.seal.strokes()[..11] }))
+  tab = open_with(Act.seal.strokes()[..11])
   wait(400ms)
   before = neck_colors(tab)
   tab.click("Seal")
-  expect tab.stored(:unsent, "poster") == json.encode(Saved { strokes: Act.seal.strokes() })
+  expect stored_poster(tab) == save_of(Act.seal.strokes())
   wait(5s)
   expect neck_colors(tab) != before
-  for button in ["Pause", "Undo"] { tab.click(button) }
+  click_all(tab, ["Pause", "Undo"])
   expect vessel_count(tab) == 11 and neck_colors(tab) == before
 }
 
 test "only an act's missing strokes have to fit, and they go on top, all or none" {
   set_time_limit(120s)
-  dashes = List.filled_by(each(186, 187), i => {
-    (x, y) = (F64(60 + i % 7 * 50), F64(180 + i / 7 * 22))
-    line(x, y, x + 20.0, y, width: 3.0)
-  })
-
-  drawn = Act.seal.strokes()[..11] + dashes
-  tab = open_circus()
-  tab.store(:unsent, "poster", json.encode(Saved { strokes: drawn }))
+  others = each(186, 187)
+  drawn = Act.seal.strokes()[..11] + specks(others)
+  tab = open_with(drawn)
   tab.click("Seal")
-  if dashes.size == 186 {
+  if others == 186 {
     strokes = drawn + Act.seal.strokes()[11..]
     expect vessel_count(tab) == 200 and tab.is_disabled("Seal")
-    expect tab.stored(:unsent, "poster") == json.encode(Saved { strokes })
+    expect stored_poster(tab) == save_of(strokes)
   } else {
     expect vessel_count(tab) == 198 and tab.is_enabled("Seal")
     expect announcement(tab) == ringmaster.full_house
@@ -244,7 +231,7 @@ test "strokes that a full device couldn't save stay up, and are saved once there
   tab.click("Fat shortcut")
   tab.set_storage_full(true)
   for y in [300.0, 400.0] { draw_line(tab, 100, y, 100, 200ms) }
-  expect vessel_count(tab) == 3 and tab.is_visible("Your changes couldn't be saved on this device.")
+  expect vessel_count(tab) == 3 and tab.is_visible(full_device)
   tab.set_storage_full(false)
   tab.click("Seal")
   tab.reload()
@@ -269,14 +256,14 @@ test "a damaged save opens as a blank poster" {
 }
 
 test "no save that has lost or changed one character reads as a blank poster" {
-  sound = json.encode(Saved { strokes: [line(100, 200, 130, 200)] })
+  sound = save_of([line(100, 200, 130, 200)])
   for at in 0..sound.size {
     for stray in ["", "7", "x", " ", "]", "}", `"`] {
       expect read_poster("{sound[..at]}{stray}{sound[at + 1..]}") != Saved {}
     }
   }
 
-  expect read_poster(json.encode(Saved {})) == Saved {}
+  expect read_poster(save_of([])) == Saved {}
 }
 
 test "a save whose pins describe no circulation opens as a blank poster too" {
@@ -287,7 +274,7 @@ test "a save whose pins describe no circulation opens as a blank poster too" {
     line(250, 214, 250, 400),
   ])
   retouched.apply(:retouch(0, :squeeze))
-  sound = json.encode(Saved { strokes: retouched.poster.strokes })
+  sound = save_of(retouched.poster.strokes)
   tab = open_circus()
   for (from, to) in [
     (`"id":0`, `"id":0`),
@@ -304,12 +291,10 @@ test "a save whose pins describe no circulation opens as a blank poster too" {
   }
 }
 
-const banner = "Words on the banner"
-
 // Opens the page on a Lion and a banner that an earlier version saved.
 fn open_older_lion(words: Str = "Leo tonight", is_full: Bool = false) -> BrowserTab {
   tab = open_blank_tab()
-  tab.store(:local, "poster", json.encode(Saved { strokes: Act.lion.strokes() }))
+  tab.store(:local, "poster", save_of(Act.lion.strokes()))
   tab.store(:local, "billing", "\"{words}\"")
   tab.set_storage_full(is_full)
   tab.visit("/")
@@ -325,12 +310,12 @@ test "an older poster and banner open as they are, reload after reload, even on 
     if visit > 0 { tab.reload() }
     expect vessel_count(tab) == 36 and tab.is_disabled("Lion") and tab.value(banner) == words
     expect (color_on(tab, "trim", 300, 845).a == 0) == words.is_empty()
-    expect not tab.is_visible("Your changes couldn't be saved on this device.")
+    expect not tab.is_visible(full_device)
   }
 }
 
 test "an older poster outlasts a change to its banner, even to no words or the usual ones" {
-  words = each("", house_billing)
+  words = each("", house_words)
   tab = open_older_lion()
   tab.type(banner, words)
   tab.reload()
@@ -343,7 +328,7 @@ test "an older poster is saved whole with its next stroke, and keeps its banner"
   tab.reload()
   expect vessel_count(tab) == 37 and tab.value(banner) == "Leo tonight"
   strokes = Act.lion.strokes() + Act.shortcut.strokes()
-  expect tab.stored(:unsent, "poster") == json.encode(Saved { strokes })
+  expect stored_poster(tab) == save_of(strokes)
 }
 
 test "an older poster that's cleared stays cleared, in every tab" {
@@ -356,7 +341,7 @@ test "an older poster that's cleared stays cleared, in every tab" {
 
 test "an older poster isn't brought back by a tab that slept through its Clear" {
   tab = open_older_lion()
-  tab.store(:unsent, "poster", json.encode(Saved {}), is_heard: false)
+  store_poster(tab, [], is_heard: false)
   tab.click("Fat shortcut")
   expect vessel_count(tab) == 1
 }
@@ -365,14 +350,14 @@ test "an older poster and banner don't come back when the later saves are damage
   tab = open_older_lion()
   for key in ["poster", "billing"] { tab.store(:unsent, key, "junk") }
   tab.reload()
-  expect vessel_count(tab) == 0 and tab.value(banner) == house_billing
+  expect vessel_count(tab) == 0 and tab.value(banner) == house_words
 }
 
 test "an older poster isn't lost to changes that a full device couldn't save" {
   tab = open_older_lion(is_full: true)
-  for button in ["Fat shortcut", "Seal"] { tab.click(button) }
+  click_all(tab, ["Fat shortcut", "Seal"])
   expect vessel_count(tab) == 51
-  expect tab.is_visible("Your changes couldn't be saved on this device.")
+  expect tab.is_visible(full_device)
   tab.reload()
   expect vessel_count(tab) == 36
 }
@@ -380,14 +365,13 @@ test "an older poster isn't lost to changes that a full device couldn't save" {
 test "an older poster follows a tab that still runs the earlier version, until a later save" {
   is_heard = each(true, false)
   tab = open_older_lion()
-  seal = Saved { strokes: Act.seal.strokes() }
-  tab.store(:local, "poster", json.encode(seal), is_heard: is_heard)
+  tab.store(:local, "poster", save_of(Act.seal.strokes()), is_heard: is_heard)
   expect vessel_count(tab) == if is_heard { 14 } else { 36 }
   tab.click("Fat shortcut")
   expect vessel_count(tab) == 15
 
   tab.click("Undo")
-  tab.store(:local, "poster", json.encode(Saved {}), is_heard: is_heard)
+  tab.store(:local, "poster", save_of([]), is_heard: is_heard)
   tab.click("Redo")
   expect vessel_count(tab) == 15
 }
@@ -399,19 +383,16 @@ test "tabs share the banner's words, which are kept where they outlast a crash" 
 }
 
 // The largest poster there can be, with 200 strokes of 60 dabs.
-fn full_poster() -> Saved {
-  strokes = List.filled_by(200, i => {
+fn full_poster() -> List<Stroke> {
+  List.filled_by(200, i => {
     (x, y) = (F64(50 + i * 37 % 360 + i % 2 * 730), F64(180 + i * 53 % 300))
     line(x, y, x + 10.0, y + 356.0, width: F64(3 + i % 7))
   })
-
-  Saved { strokes }
 }
 
 test "a full poster refuses a stroke, until something is undone" {
   set_time_limit(120s)
-  tab = open_circus()
-  tab.store(:unsent, "poster", json.encode(full_poster()))
+  tab = open_with(full_poster())
   tab.click("Fat shortcut")
   expect vessel_count(tab) == 200 and announcement(tab) == ringmaster.full_house
   tab.click("Undo")
@@ -422,8 +403,7 @@ test "a full poster refuses a stroke, until something is undone" {
 
 test "a full poster refuses an interrupted stroke too" {
   set_time_limit(120s)
-  tab = open_circus()
-  tab.store(:unsent, "poster", json.encode(full_poster()))
+  tab = open_with(full_poster())
   tab.finger_down(css(".poster"), 80, 200)
   tab.finger_move(css(".poster"), 280, 200)
   tab.cancel_touch()
@@ -434,9 +414,7 @@ test "a full poster refuses an interrupted stroke too" {
 // rest for 16 frames after each repaint. Here a second has five, and each click or wait adds three.
 fn open_crowded() -> BrowserTab {
   crowd = List.filled_by(190, i => line(F64(776 + i * 2), 200, F64(776 + i * 2), 560, width: 2.2))
-  tab = open_circus()
-  strokes = [line(100, 300, 400, 300, width: 8.0)] + crowd
-  tab.store(:unsent, "poster", json.encode(Saved { strokes }))
+  tab = open_with([line(100, 300, 400, 300, width: 8.0)] + crowd)
   wait(400ms)
   tab
 }
@@ -492,7 +470,7 @@ test "a crowded poster is painted again as soon as the browser hands back its ca
 test "a crowded poster shows each retouch and its Undo at once, even while paused" {
   set_time_limit(120s)
   tab = open_crowded()
-  for button in ["Pause", "Retouch", "Next", "Teal"] { tab.click(button) }
+  click_all(tab, ["Pause", "Retouch", "Next", "Teal"])
   var seen = List<List<TestColor>>()
   for button in ["Widen", "Widen", "Re-ink"] {
     seen.push(cross_section(tab))

@@ -19,6 +19,14 @@ pub fn dashes(count: Size, length: F64, width: F64) -> List<Stroke> {
   })
 }
 
+// Tiny strokes that use up a poster's room, well clear of the Seal.
+pub fn specks(count: Size) -> List<Stroke> {
+  List.filled_by(count, i => {
+    (x, y) = (F64(60 + i % 7 * 50), F64(180 + i / 7 * 22))
+    line(x, y, x + 20.0, y, width: 3.0)
+  })
+}
+
 // 160 upright hairlines, in 20 columns and 8 rows.
 pub fn hatching() -> List<Stroke> {
   List.filled_by(160, i => {
