@@ -1,11 +1,7 @@
 import ./point { Point }
-import ./samples { Board, Doodle, dashes, line, strokes_of }
+import ./samples { Board, Doodle, dashes, line, percents, strokes_of }
 import ./stroke { Dab }
 import ./traffic { whole_flow }
-
-fn percents(strokes: [Stroke]) -> List<Int> {
-  Circuit(strokes).vessel_flows().map(flow => (flow + 500) / 1000)
-}
 
 test "a lone vessel carries everything, however fine it is" {
   expect Circuit([line(100, 200, 400, 200, width: each(2.2, 28.0))]).vessel_flows() == [whole_flow]
@@ -13,13 +9,13 @@ test "a lone vessel carries everything, however fine it is" {
 
 test "vessels of one length share by the fourth power of their widths" {
   // They conduct 5^4 + 600 = 1,225 and 10^4 + 600 = 10,600.
-  expect percents([line(100, 200, 400, 200, width: 5.0), line(100, 300, 400, 300, width: 10.0)])
-    == [10, 90]
+  circuit = Circuit([line(100, 200, 400, 200, width: 5.0), line(100, 300, 400, 300, width: 10.0)])
+  expect percents(circuit) == [10, 90]
 }
 
 test "the shorter of two vessels gets more" {
   // With the entrance, they're 64 and 32 segments long.
-  expect percents([line(100, 200, 401, 200), line(100, 300, 209, 300)]) == [33, 67]
+  expect percents(Circuit([line(100, 200, 401, 200), line(100, 300, 209, 300)])) == [33, 67]
 }
 
 test "a fat branch starves the trunk below it, and floods the trunk above" {

@@ -1,6 +1,6 @@
 import ./ink { Ink }
 import ./retouch { Retouch }
-import ./samples { Board, Doodle, line, strokes_of }
+import ./samples { Board, Doodle, line, pass_time, strokes_of }
 
 type Step = draw(Doodle) | retouch(u8, Retouch) | clear | undo | redo | watch
 
@@ -15,7 +15,7 @@ test "Undo and Redo match two stacks of whole posters, while the cells run" (ste
   for step in steps {
     before = copy circus.poster
     match step {
-      :watch => for _ in 0..15 { circus.advance(300) }
+      :watch => pass_time(edit circus, 4500ms, step: 300ms)
       :draw(_) | :clear => {
         circus.apply(
           if step is :draw(doodle) { :draw(strokes_of([doodle], board)) } else { :clear }
@@ -99,7 +99,7 @@ test "on any poster, each cell inks just what it passes, and the rest fades to i
   doodles: [Doodle; 4],
 ) {
   var circus = Circus([line(100, 300, 280, 300)])
-  for _ in 0..20 { circus.advance(400) }
+  pass_time(edit circus, 8s, step: 400ms)
   circus.apply(:draw(strokes_of(doodles, each(Board.all))))
   for _ in 0..20 {
     before = copy circus
@@ -113,7 +113,7 @@ test "a highway stays busy while the artist hatches with quick hairlines" {
   highway = circus.poster.circuit.channels.size - 1
   for y in 200..650 by 15 {
     circus.apply(:draw([line(850, F64(y), 1000, F64(y), width: 2.2)]))
-    for _ in 0..35 { circus.advance(20) }
+    pass_time(edit circus, 700ms, step: 20ms)
   }
 
   expect circus.poster.circuit.vessel_flows()[0] > 90_000
@@ -126,7 +126,7 @@ test "Undo sends home just those whose channel has gone, and drawing sends nobod
   board = each(Board.all)
   var circus = Circus(strokes_of(doodles[..3], board))
   for change in [Change.draw(strokes_of(doodles[3..], board)), :undo] {
-    for _ in 0..25 { circus.advance(400) }
+    pass_time(edit circus, 10s, step: 400ms)
     before = copy circus.troupe.cells
     circus.apply(change)
     for i, cell in before {

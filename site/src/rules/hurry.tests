@@ -1,7 +1,7 @@
 import ./acts { Act }
 import ./poster { Poster }
 import ./retouch { Retouch }
-import ./samples { Board, Doodle, hatching, line, strokes_of }
+import ./samples { Board, Doodle, hatching, line, pass_time, strokes_of }
 
 // Hurries, and returns whether that finished within this many spurts.
 fn finishes(edit circus: Circus, spurts: Int) -> Bool {
@@ -46,13 +46,13 @@ test "on any poster, a Hurry ends at a reload's color, which waiting then doesn'
   board = each(Board.all)
   var circus = Circus([line(100, 300, 280, 300)] + strokes_of(doodles[..3], board))
   circus.apply(:draw(strokes_of(doodles[3..], board)))
-  for _ in 0..20 { circus.advance(400) }
+  pass_time(edit circus, 8s, step: 400ms)
   circus.apply(:retouch(0, how))
 
   reloaded = Poster(circus.poster.strokes)
   expect finishes(edit circus, 200)
   expect circus.poster.circuit == reloaded.circuit and circus.poster.ink == reloaded.ink
-  for _ in 0..20 { circus.advance(400) }
+  pass_time(edit circus, 8s, step: 400ms)
   expect circus.poster.ink == reloaded.ink
 }
 

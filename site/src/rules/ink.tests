@@ -1,16 +1,11 @@
-import ./samples { line }
-import ./troupe { Troupe }
+import ./circus { Circus }
+import ./samples { line, pass_time }
 
 const lane = line(100, 200, 400, 200, width: 6.0)
 const shortcut = line(800, 300, 900, 300, width: 28.0)
 
 // The two great veins come first, and then the lane's flight and vein.
 const lane_channel = 4
-
-fn run(edit ink: Ink, circuit: Circuit, seconds: Int) {
-  var troupe = Troupe()
-  for _ in 0..seconds * 10 { _ = ink.advance(circuit, troupe.advance(circuit, 100), 100) }
-}
 
 test "there's no color until a cell brings it" {
   circuit = Circuit([lane])
@@ -21,19 +16,19 @@ test "there's no color until a cell brings it" {
 }
 
 test "the troupe inks a lone vessel fully, from end to end" {
-  circuit = Circuit([lane])
-  var ink = Ink(circuit)
-  run(edit ink, circuit, 15)
-  expect ink.tones[lane_channel] == List.filled(lane.dabs.size - 1, full_tone)
+  var circus = Circus([])
+  circus.apply(:draw([lane]))
+  pass_time(edit circus, 15s)
+  expect circus.poster.ink.tones[lane_channel] == List.filled(lane.dabs.size - 1, full_tone)
 }
 
 test "a fat shortcut drains a vessel that it doesn't even touch" {
-  circuit = Circuit([lane, shortcut])
-  var ink = Ink.settled(Circuit([lane])).extended_to(circuit)
-  expect ink.tones[lane_channel].all(tone => tone == full_tone)
-  run(edit ink, circuit, 15)
-  expect ink.tones[lane_channel].all(tone => tone < 100)
-  expect ink == Ink.settled(circuit)
+  var circus = Circus([lane])
+  circus.apply(:draw([shortcut]))
+  expect circus.poster.ink.tones[lane_channel].all(tone => tone == full_tone)
+  pass_time(edit circus, 15s)
+  expect circus.poster.ink.tones[lane_channel].all(tone => tone < 100)
+  expect circus.poster.ink == Ink.settled(Circuit([lane, shortcut]))
 }
 
 test "a vessel is inked fully under the ring, up to its edge or the gate, and along the border" {
@@ -44,8 +39,8 @@ test "a vessel is inked fully under the ring, up to its edge or the gate, and al
     line(600, 328, 600, 208),
     line(44, 44, 44, 400),
   )
-  circuit = Circuit([stroke])
-  var ink = Ink(circuit)
-  run(edit ink, circuit, 15)
-  expect ink.tones[lane_channel] == List.filled(stroke.dabs.size - 1, full_tone)
+  var circus = Circus([])
+  circus.apply(:draw([stroke]))
+  pass_time(edit circus, 15s)
+  expect circus.poster.ink.tones[lane_channel] == List.filled(stroke.dabs.size - 1, full_tone)
 }

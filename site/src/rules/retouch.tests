@@ -1,11 +1,12 @@
 import json
 import ./acts { Act }
+import ./circuit { Circuit }
 import ./circus { Circus }
 import ./plumbing { Channel }
 import ./point { Point }
 import ./poster { Poster }
 import ./routes { location }
-import ./samples { Board, Doodle, line, strokes_of }
+import ./samples { Board, Doodle, line, pass_time, percents, strokes_of }
 import ./stroke { Dab, are_soundly_pinned }
 
 fn poster_with(widths: [F64]) -> Poster {
@@ -46,10 +47,6 @@ test "from any drawn width, opposite presses cancel exactly, even by way of a li
   expect poster.strokes[0].widths() == [width, width]
 }
 
-fn run(edit circus: Circus, seconds: Int) {
-  for _ in 0..seconds * 4 { circus.advance(250) }
-}
-
 fn locations(circus: Circus) -> List<Point> {
   cells = circus.troupe.cells
   List.filled_by(cells.size, i => location(i, cells[i].place, circus.poster.circuit))
@@ -70,7 +67,7 @@ fn widest_weave(circus: Circus) -> F64 {
 
 test "a squeeze moves no cell, and they keep within the new walls once they move on" {
   var circus = Circus([line(100, 300, 400, 300, width: 28.0)])
-  run(edit circus, 12)
+  pass_time(edit circus, 12s, step: 250ms)
   before = locations(circus)
   for _ in 0..12 { circus.apply(:retouch(0, :squeeze)) }
   expect locations(circus) == before and widest_weave(circus) > 10.0
@@ -84,10 +81,6 @@ fn press(edit circus: Circus, vessel: Int, how: Retouch, times: Int = 1) {
 
 fn reloaded(circus: Circus) -> Circus {
   Circus(json.decode<List<Stroke>>(json.encode(circus.poster.strokes)))
-}
-
-fn percents(circus: Circus) -> List<Int> {
-  circus.poster.circuit.vessel_flows().map(flow => (flow + 500) / 1000)
 }
 
 fn vessels(circus: Circus) -> List<Channel> {
@@ -108,17 +101,17 @@ fn met_by(circus: Circus, vessel: Int) -> List<Channel> {
 
 test "squeezing the shortcut gives the Lion its color back, and widening it the first flow" {
   var circus = Circus(Act.lion.strokes() + Act.shortcut.strokes())
-  run(edit circus, 9)
+  pass_time(edit circus, 9s, step: 250ms)
   first = copy circus
   for share in [88, 75, 55] {
-    expect percents(circus)[36] == share
+    expect percents(circus.poster.circuit)[36] == share
     press(edit circus, 36, :squeeze)
   }
 
-  expect percents(circus)[36] == 34
+  expect percents(circus.poster.circuit)[36] == 34
   press(edit circus, 36, :squeeze, times: 9)
   expect tones(circus) == tones(first) and circus.troupe.parachutes() == 0
-  run(edit circus, 30)
+  pass_time(edit circus, 30s, step: 250ms)
   expect tones(circus)[..36].sum(it => it.sum()) > 2 * tones(first)[..36].sum(it => it.sum())
   press(edit circus, 36, :widen, times: 12)
   expect circus.poster.circuit.traffic == first.poster.circuit.traffic
@@ -127,10 +120,10 @@ test "squeezing the shortcut gives the Lion its color back, and widening it the 
 
 test "removing the first vessel leaves the Lion's color and cells, with a lone Lion's shares" {
   var circus = Circus(Act.shortcut.strokes() + Act.lion.strokes())
-  run(edit circus, 9)
+  pass_time(edit circus, 9s, step: 250ms)
   before = copy circus
   press(edit circus, 0, :remove)
-  expect percents(circus) == percents(Circus(Act.lion.strokes()))
+  expect percents(circus.poster.circuit) == percents(Circuit(Act.lion.strokes()))
   expect tones(circus) == tones(before)[1..]
 
   var riders = Set<Bool>()
@@ -144,7 +137,7 @@ test "removing the first vessel leaves the Lion's color and cells, with a lone L
   }
 
   expect riders.size == 2
-  run(edit circus, 9)
+  pass_time(edit circus, 9s, step: 250ms)
   circus.apply(:undo)
   expect circus.poster.circuit == before.poster.circuit and circus.poster.ink == before.poster.ink
 }
@@ -155,19 +148,20 @@ const lane = line(250, 320, 250, 620)
 test "a squeezed trunk keeps a lane that it would no longer reach" {
   var circus = Circus([trunk, lane])
   press(edit circus, 0, :squeeze, times: 6)
-  expect percents(circus) == [100, 40] and percents(reloaded(circus)) == [100, 40]
+  expect percents(circus.poster.circuit) == [100, 40]
+    and percents(reloaded(circus).poster.circuit) == [100, 40]
 }
 
 test "a widened trunk takes a new lane, but not the one that was already there" {
   var circus = Circus([line(100, 300, 400, 300), lane])
-  expect percents(circus) == [50, 50]
+  expect percents(circus.poster.circuit) == [50, 50]
   press(edit circus, 0, :widen, times: 6)
   if each(false, true) { circus = reloaded(circus) }
   circus.apply(:draw([line(160, 320, 160, 620)]))
   expect met_by(circus, 1).map(it => it.kind) == [:flight]
   expect met_by(circus, 2) == [vessels(circus)[0]]
   press(edit circus, 0, :squeeze, times: 6)
-  expect percents(reloaded(circus)) == [61, 39, 27]
+  expect percents(reloaded(circus).poster.circuit) == [61, 39, 27]
 }
 
 test "a removed trunk's lanes stay where they were bent to, and flow as they did" {
@@ -177,7 +171,8 @@ test "a removed trunk's lanes stay where they were bent to, and flow as they did
     expect vessels(shown)[..2].map(it => it.points[0]) == [Point(250, 300), Point(400, 300)]
     expect met_by(shown, 0).map(it => it.kind) == [:flight]
     expect met_by(shown, 1).map(it => it.kind) == [:vein]
-    expect met_by(shown, 2) == [vessels(shown)[0]] and percents(shown) == [56, 44, 25]
+    expect met_by(shown, 2) == [vessels(shown)[0]]
+      and percents(shown.poster.circuit) == [56, 44, 25]
   }
 
   circus = reloaded(circus)
@@ -211,7 +206,7 @@ test "ends that meet on a trunk part when it goes, and stay on it when one of th
 
 test "a removed vessel's twin gets neither its cells nor its color" {
   var circus = Circus([trunk])
-  run(edit circus, 12)
+  pass_time(edit circus, 12s, step: 250ms)
   circus.apply(:draw([trunk]))
   press(edit circus, 0, :remove)
   expect tones(circus)[0].sum() == 0 and circus.troupe.parachutes() > 50
@@ -262,10 +257,10 @@ test "on any poster, a retouch leaves the other lines, junctions and colors, aft
 ) {
   board = each(Board.all)
   var circus = Circus(strokes_of(doodles, board))
-  run(edit circus, 6)
+  pass_time(edit circus, 6s, step: 250ms)
   for (pick, how, next) in steps {
     if next is some(doodle) { circus.apply(:draw(strokes_of([doodle], board))) }
-    run(edit circus, 1)
+    pass_time(edit circus, 1s, step: 250ms)
     before = copy circus
     if before.poster.strokes.is_empty() { continue }
     vessel = Int(pick) % before.poster.strokes.size

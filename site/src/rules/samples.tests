@@ -1,8 +1,20 @@
-// Strokes for the other tests to draw with.
+// What the other tests share: strokes to draw with, and ways to run and measure a poster.
 import ./brush { Brush }
+import ./circuit { Circuit }
+import ./circus { Circus }
 import ./paper
 import ./point { Point }
 import ./stroke { Stroke }
+
+// A longer step is quicker to test, and carries each cell further at once.
+pub fn pass_time(edit circus: Circus, time: Duration, step: Duration = 100ms) {
+  for _ in 0..time.ms() by step.ms() { circus.advance(step.ms()) }
+}
+
+// Each vessel's share of the traffic, in drawing order.
+pub fn percents(circuit: Circuit) -> List<Int> {
+  circuit.vessel_flows().map(flow => (flow + 500) / 1000)
+}
 
 pub fn line(x1: F64, y1: F64, x2: F64, y2: F64, width: F64 = 8.0) -> Stroke {
   var brush = Brush(:crimson, Point(x1, y1), 0.0)

@@ -1,10 +1,7 @@
+import ./circus { Circus }
 import ./retouch { Retouch }
-import ./samples { Board, Doodle, line, strokes_of }
+import ./samples { Board, Doodle, line, pass_time, strokes_of }
 import ./stroke
-
-fn run(edit troupe: Troupe, circuit: Circuit, seconds: Int) {
-  for _ in 0..seconds * 10 { _ = troupe.advance(circuit, 100) }
-}
 
 test "on a blank poster, the opening act waits by the cannon and the rest stay seated" {
   var troupe = Troupe()
@@ -30,11 +27,11 @@ test "a cell collects its oxygen in a tent, and nowhere else in the ring" {
 }
 
 test "a cell leaves the cannon full, and comes home spent" {
-  circuit = Circuit([line(100, 200, 400, 200)])
-  var troupe = Troupe()
-  run(edit troupe, circuit, 9)
+  var circus = Circus([line(100, 200, 400, 200)])
+  pass_time(edit circus, 9s)
+  circuit = circus.poster.circuit
   var loads = Set<(Bool, Text)>()
-  for cell in troupe.cells {
+  for cell in circus.troupe.cells {
     :road(road) = cell.place else continue
     kind = circuit.channels[road.channel].kind
     if kind is not :vessel(_) {
@@ -46,10 +43,11 @@ test "a cell leaves the cannon full, and comes home spent" {
 }
 
 // How long it takes for every cell to get home after the poster changes. It gives up at `limit`.
-fn seconds_to_get_home(before: Circuit, after: Circuit, limit: Int) -> Int? {
-  var troupe = Troupe()
-  run(edit troupe, before, 9)
-  troupe.reroute(before, after)
+fn seconds_to_get_home(before: [stroke.Stroke], after: Circuit, limit: Int) -> Int? {
+  var circus = Circus(before)
+  pass_time(edit circus, 9s)
+  var troupe = copy circus.troupe
+  troupe.reroute(circus.poster.circuit, after)
   trips = troupe.cells.map(it => it.trips)
   for second in 1..=limit {
     _ = troupe.advance(after, 1000)
@@ -70,47 +68,45 @@ test "nobody is stranded, whatever is drawn or taken away" (doodles: [Doodle; 5]
 
   // The other boards have far longer strokes, and the slowest cell passes 9.75 dabs a second.
   walk = if board == :grid { 0 } else { left.sum(stroke => stroke.dabs.size) / 10 }
-  expect seconds_to_get_home(Circuit(strokes), Circuit(left), 80 + walk) is not none
+  expect seconds_to_get_home(strokes, Circuit(left), 80 + walk) is not none
 }
 
 test "nobody is stranded, whichever vessel is removed" (doodles: [Doodle; 5], pick: u8) {
   strokes = [crossbar, line(900, 300, 1000, 300)] + strokes_of(doodles, :grid)
-  before = Circuit(strokes)
-  left = Retouch.remove.applied(strokes, before.layouts, Int(pick) % strokes.size)
-  expect seconds_to_get_home(before, Circuit(left), 80) is not none
+  left = Retouch.remove.applied(strokes, Circuit(strokes).layouts, Int(pick) % strokes.size)
+  expect seconds_to_get_home(strokes, Circuit(left), 80) is not none
 }
 
 test "a cell that takes the long way round the border is slow, but gets home" {
   doodles = [(3, 4, 0, 0), (0, 2, 1, 0), (4, 0, 2, 0), (0, 3, 2, 0), (7, 0, 4, 20)].map(
     ((from, via, to, width)) => Doodle { from, via, to, width: u8(width) }
   )
-  circuit = Circuit([crossbar] + strokes_of(doodles, :border))
-  expect seconds_to_get_home(circuit, circuit, 120) is some(71..=80)
+  strokes = [crossbar] + strokes_of(doodles, :border)
+  expect seconds_to_get_home(strokes, Circuit(strokes), 120) is some(71..=80)
 }
 
 test "when the last vessel goes, its passengers parachute to their seats" {
-  circuit = Circuit([line(100, 200, 400, 200)])
-  var troupe = Troupe()
-  run(edit troupe, circuit, 9)
-  passengers = troupe.count_in(:drawing)
-  troupe.reroute(circuit, Circuit([]))
-  expect passengers > 50 and troupe.cells.count(it => it.place is :parachute(_, _)) == passengers
-  run(edit troupe, Circuit([]), 2)
-  expect troupe.count_in(:drawing) == 0
-  expect troupe.cells.count(it => it.place is :seat) == passengers
+  var circus = Circus([line(100, 200, 400, 200)])
+  pass_time(edit circus, 9s)
+  passengers = circus.troupe.count_in(:drawing)
+  circus.apply(:clear)
+  expect passengers > 50
+  expect circus.troupe.cells.count(it => it.place is :parachute(_, _)) == passengers
+  pass_time(edit circus, 2s)
+  expect circus.troupe.count_in(:drawing) == 0
+  expect circus.troupe.cells.count(it => it.place is :seat) == passengers
 }
 
 test "a new vessel shares with its equal from the start, and doesn't make up for lost time" {
-  strokes = [line(100, 200, 400, 200), line(100, 300, 400, 300)]
-  (before, after) = (Circuit(strokes[..1]), Circuit(strokes))
-  var troupe = Troupe()
-  run(edit troupe, before, 30)
-  troupe.reroute(before, after)
-  run(edit troupe, after, 8)
+  var circus = Circus([line(100, 200, 400, 200)])
+  pass_time(edit circus, 30s)
+  circus.apply(:draw([line(100, 300, 400, 300)]))
+  pass_time(edit circus, 8s)
 
   var riders = Map<Int, Int>()
-  for cell in troupe.cells {
-    if cell.place is :road(road) and after.channels[road.channel].kind is :vessel(_) {
+  for cell in circus.troupe.cells {
+    if cell.place is :road(road)
+        and circus.poster.circuit.channels[road.channel].kind is :vessel(_) {
       riders.get_or_insert(road.channel, 0) += 1
     }
   }
