@@ -1,5 +1,4 @@
 // The state of the show, and the clock that drives it.
-import json { Json }
 import storage
 import ./paint/vessels { Vessel, vessels_of }
 import ./rules/acts { Act }
@@ -11,7 +10,8 @@ import ./rules/point { Point }
 import ./rules/poster { Change }
 import ./rules/retouch { Retouch }
 import ./rules/ringmaster
-import ./rules/stroke { Stroke, are_soundly_pinned, fit_on_a_poster }
+import ./rules/save { Saved, read_poster }
+import ./rules/stroke { Stroke, fit_on_a_poster }
 
 // These are in milliseconds. A hidden tab gets no frames, so a long gap counts as a short one.
 const longest_gap = 250.0
@@ -22,16 +22,6 @@ const house_billing = "200 red cells ★ one heart ★ no intermission"
 
 // Vessels that have already left the circulation, and are still being wound in.
 pub data Reel { vessels: List<Vessel>, progress: F64 = 0.0 }
-
-data Saved { strokes: List<Stroke> = [] }
-  where fit_on_a_poster(strokes) and are_soundly_pinned(strokes)
-
-Saved is Json
-
-// Every version has saved its list of strokes, even an empty one, so a text without it is damaged.
-fn read_poster(text: Str) -> Saved? {
-  if text.contains(`"strokes"`) { json.try_decode<Saved>(text) } else { none }
-}
 
 // The area :unsent outlasts a crash. If another tab changes the poster, this one starts again from
 // that, so Undo can't erase its work unseen.
