@@ -1,5 +1,5 @@
 import test_tabs { TestColor, css, wait }
-import ./gestures {
+import ./tests/gestures {
   announcement, banner, color_on, draw_line, open_circus, open_touch_screen, press_keys, readout,
   vessel_count,
 }

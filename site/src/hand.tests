@@ -1,5 +1,5 @@
 import test_tabs { BrowserTab, css, wait }
-import ./gestures {
+import ./tests/gestures {
   announcement, click_all, color_on, crimson, draw_line, open_circus, point_to, scale_of,
   stored_poster, uninked, vessel_count,
 }

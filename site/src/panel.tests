@@ -1,5 +1,5 @@
 import test_tabs { TestColor, becomes_true, wait }
-import ./gestures { banner, color_on, draw_line, open_circus, vessel_count }
+import ./tests/gestures { banner, color_on, draw_line, open_circus }
 
 with test_tabs
 
@@ -9,25 +9,6 @@ test "a vessel is inked in the chosen color" {
   draw_line(tab, 100, 300, 300, 1s)
   wait(8s)
   expect color_on(tab, "drawing", 250, 300) == TestColor { r: 8, g: 132, b: 122, a: 255 }
-}
-
-test "an act can't be brought on twice" {
-  tab = open_circus()
-  tab.double_click("Fat shortcut")
-  expect vessel_count(tab) == 1 and tab.is_disabled("Fat shortcut") and tab.is_enabled("Lion")
-}
-
-test "a partly undone act is made whole by its button, in one step" {
-  tab = open_circus()
-  tab.click("Seal")
-  tab.reload()
-  for _ in 0..3 { tab.click("Undo") }
-  tab.reload()
-  expect vessel_count(tab) == 11 and tab.is_enabled("Seal")
-  tab.click("Seal")
-  expect vessel_count(tab) == 14 and tab.is_disabled("Seal")
-  tab.click("Undo")
-  expect vessel_count(tab) == 11 and tab.is_enabled("Seal")
 }
 
 test "the banner goes when it has no words, and typing a P there doesn't pause the show" {

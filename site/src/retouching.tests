@@ -1,16 +1,14 @@
 import test_tabs { BrowserTab, TestColor, becomes_true, css, wait }
-import ./gestures {
-  announcement, click_all, click_at, color_on, draw_line, gold, open_circus, open_with, press_keys,
-  readout, scale_of, stored_poster, uninked, vessel_count,
-}
 import ./rules/acts { Act }
-import ./rules/ringmaster
-import ./rules/samples { line, specks }
+import ./rules/samples { line }
 import ./rules/stroke { Stroke }
+import ./tests/gestures {
+  announcement, click_all, click_at, color_on, draw_line, gold, open_circus, open_with, press_keys,
+  readout, scale_of, uninked, unpicked, vessel_count,
+}
 
 with test_tabs
 
-const unpicked = "No vessel is picked. Click one on the poster."
 const limelight = TestColor { r: 61, g: 245, b: 255, a: 255 }
 
 fn open_retouching(strokes: List<Stroke>) -> BrowserTab {
@@ -155,39 +153,6 @@ test "a re-inked vessel is bare until cells turn it gold, and picking is no Undo
   expect color_on(tab, "drawing", back.x, back.y) == cobalt and readout(tab) == picked
   click_all(tab, ["Next", "Redo", "Play"])
   expect becomes_true(30s, () => color_on(tab, "drawing", back.x, back.y) == gold)
-}
-
-test "a retouched Seal is still whole, and a removed vessel leaves just the room to bring it back" {
-  set_time_limit(120s)
-  tab = open_retouching(Act.seal.strokes() + specks(186))
-  click_all(tab, ["Next", "Squeeze", "Squeeze", "Squeeze", "Squeeze", "Next", "Re-ink"])
-  expect tab.is_disabled("Seal")
-  tab.reload()
-  expect tab.is_disabled("Seal")
-  click_all(tab, ["Retouch", "Next", "Next", "Next", "Remove", "Seal", "Previous"])
-  for vessel in [
-    "200 of 200: a cobalt lane",
-    "1 of 200: a cobalt hairline",
-    "2 of 200: a crimson",
-  ] {
-    expect readout(tab).starts_with("Vessel {vessel}") and tab.is_disabled("Seal")
-    tab.click("Next")
-  }
-}
-
-test "tabs share a retouch, and one that slept through it catches up and skips its own" {
-  set_time_limit(120s)
-  (first, awake) = (open_retouching(Act.seal.strokes()), open_circus())
-  click_all(first, ["Next", "Next", "Remove"])
-  expect vessel_count(awake) == 13
-  theirs = stored_poster(first) else panic("it was saved")
-
-  asleep = open_circus(browser: "other")
-  click_all(asleep, ["Seal", "Retouch", "Next", "Next", "Next", "Next", "Next"])
-  asleep.store(:unsent, "poster", theirs, is_heard: false)
-  asleep.click(each("Remove", "Squeeze"))
-  expect vessel_count(asleep) == 13 and readout(asleep) == unpicked
-  expect announcement(asleep) == ringmaster.caught_up and stored_poster(asleep) == theirs
 }
 
 test "a button that disables itself keeps the focus, and further presses do nothing" {

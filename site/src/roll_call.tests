@@ -1,5 +1,5 @@
 import test_tabs { BrowserTab, becomes_true, css, wait }
-import ./gestures {
+import ./tests/gestures {
   announcement, click_all, click_at, color_on, draw_line, open_circus, vessel_count,
 }
 

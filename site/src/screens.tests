@@ -1,7 +1,7 @@
 // How the page fits a touch screen, and what a finger can do on it.
 import random
 import test_tabs { BoundingBox, BrowserTab, css }
-import ./gestures { open_touch_screen, vessel_count }
+import ./tests/gestures { open_touch_screen, vessel_count }
 
 with test_tabs
 

@@ -1,10 +1,13 @@
-// What the ringmaster says as the page opens, on saves that are sound and saves that aren't.
+// Saves that can't be read, and what the ringmaster says as the page opens.
 import test_tabs { BrowserTab, TabStorageArea, open_blank_tab, wait }
+import ../rules/circus { Circus }
+import ../rules/ringmaster { welcome }
+import ../rules/samples { line }
+import ../rules/save { Saved, read_poster }
 import ./gestures {
-  announcement, banner, clear_poster, house_words, open_circus, save_of, stored_poster,
-  vessel_count,
+  announcement, banner, clear_poster, draw_line, house_words, open_circus, open_older_lion, save_of,
+  stored_poster, vessel_count,
 }
-import ./rules/ringmaster { welcome }
 
 with test_tabs
 
@@ -142,4 +145,64 @@ test "a tab that's already open keeps its poster and its words, and reports no l
   tab.reload()
   for key in ["poster", "billing"] { keep(tab, area, key, :damaged) }
   expect vessel_count(tab) == 1 and tab.value(banner) == "Pip" and announcement(tab) == welcome
+}
+
+test "a damaged save opens as a blank poster" {
+  tab = open_circus()
+  tab.store(:unsent, "poster", `{"strokes":[{"pigment":"teal","dabs":[]}]}`)
+  tab.reload()
+  draw_line(tab, 100, 300, 300, 200ms)
+  expect vessel_count(tab) == 1
+}
+
+test "no save that has lost or changed one character reads as a blank poster" {
+  sound = save_of([line(100, 200, 130, 200)])
+  for at in 0..sound.size {
+    for stray in ["", "7", "x", " ", "]", "}", `"`] {
+      expect read_poster("{sound[..at]}{stray}{sound[at + 1..]}") != Saved {}
+    }
+  }
+
+  expect read_poster(save_of([])) == Saved {}
+}
+
+test "a save whose pins describe no circulation opens as a blank poster too" {
+  set_time_limit(120s)
+  var retouched = Circus([
+    line(100, 200, 400, 200),
+    line(130, 208, 370, 208),
+    line(250, 214, 250, 400),
+  ])
+  retouched.apply(:retouch(0, :squeeze))
+  sound = save_of(retouched.poster.strokes)
+  tab = open_circus()
+  for (from, to) in [
+    (`"id":0`, `"id":0`),
+    (`"id":2`, `"id":1`),
+    (`"index":45`, `"index":51`),
+    (`"index":45`, `"index":5`),
+    (`"index":20`, `"index":0`),
+    (`"host":1`, `"host":2`),
+    (`"notches":-1`, `"notches":-13`),
+  ] {
+    tab.store(:unsent, "poster", sound.replace(from, to))
+    tab.reload()
+    expect vessel_count(tab) == if from == to { 3 } else { 0 }
+  }
+}
+
+test "an older poster and banner don't come back when the later saves are damaged" {
+  tab = open_older_lion()
+  for key in ["poster", "billing"] { tab.store(:unsent, key, "junk") }
+  tab.reload()
+  expect vessel_count(tab) == 0 and tab.value(banner) == house_words
+}
+
+test "a tab keeps its poster when the save is damaged behind its back, and saves it again" {
+  tab = open_circus()
+  tab.click("Seal")
+  tab.store(:unsent, "poster", "junk", is_heard: each(true, false))
+  tab.click("Fat shortcut")
+  tab.reload()
+  expect vessel_count(tab) == 15
 }

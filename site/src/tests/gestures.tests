@@ -1,11 +1,13 @@
 // What the page tests share. Places on the poster are in its own units, and not in pixels.
 import json
 import test_tabs { BrowserTab, TestColor, css, open_blank_tab, open_tab, wait }
-import ./rules/stroke { Stroke }
+import ../rules/acts { Act }
+import ../rules/stroke { Stroke }
 
 pub const banner = "Words on the banner"
 pub const house_words = "200 red cells ★ one heart ★ no intermission"
 pub const full_device = "Your changes couldn't be saved on this device."
+pub const unpicked = "No vessel is picked. Click one on the poster."
 
 pub fn open_circus(browser: Str = "tab") -> BrowserTab {
   tab = open_tab("/", browser: browser)
@@ -24,6 +26,17 @@ pub fn open_touch_screen() -> BrowserTab {
 pub fn open_with(strokes: List<Stroke>) -> BrowserTab {
   tab = open_circus()
   store_poster(tab, strokes)
+  tab
+}
+
+// Opens the page on a Lion and a banner that an earlier version saved.
+pub fn open_older_lion(words: Str = "Leo tonight", is_full: Bool = false) -> BrowserTab {
+  tab = open_blank_tab()
+  tab.store(:local, "poster", save_of(Act.lion.strokes()))
+  tab.store(:local, "billing", "\"{words}\"")
+  tab.set_storage_full(is_full)
+  tab.visit("/")
+  tab.set_frame_rate(5)
   tab
 }
 
