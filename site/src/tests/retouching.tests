@@ -1,11 +1,9 @@
+// Picking a vessel, and squeezing, widening, re-inking or removing it.
 import test_tabs { BrowserTab, TestColor, becomes_true, css, wait }
-import ./rules/acts { Act }
-import ./rules/samples { line }
-import ./rules/stroke { Stroke }
-import ./tests/gestures {
-  announcement, click_all, click_at, color_on, draw_line, gold, open_circus, open_with, press_keys,
-  readout, scale_of, uninked, unpicked, vessel_count,
-}
+import ../rules/acts { Act }
+import ../rules/samples { line }
+import ../rules/stroke { Stroke }
+import ./gestures { announcement, click_all, click_at, color_on, draw_line, gold, open_circus, open_with, press_keys, readout, scale_of, uninked, unpicked, vessel_count }
 
 with test_tabs
 

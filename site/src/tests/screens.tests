@@ -1,7 +1,7 @@
-// How the page fits a touch screen, and what a finger can do on it.
+// How the page fits each size of screen, and what a finger can reach on it.
 import random
-import test_tabs { BoundingBox, BrowserTab, css }
-import ./tests/gestures { open_touch_screen, vessel_count }
+import test_tabs { BoundingBox, BrowserTab, TestColor, css, wait }
+import ./gestures { color_on, draw_line, open_circus, open_touch_screen, readout, vessel_count }
 
 with test_tabs
 
@@ -123,4 +123,30 @@ test "in each layout, a finger reaches every control and gets back, and draws no
   for nth in 0..phone.tab.bounding_boxes(controls).size { phone.swipe_to(controls, nth: nth) }
   phone.swipe_to("Undo")
   expect vessel_count(phone.tab) == 0
+}
+
+test "the poster fits the window, and is painted again when that's resized" {
+  tab = open_circus()
+  for (width, height) in [(1280, 800), (390, 800), (844, 390), (1900, 700)] {
+    tab.resize(width, height)
+    wait(400ms)
+    paper = tab.bounding_box(poster)
+    expect paper.y + paper.height <= F64(height) and not tab.overflows_horizontally(css("html"))
+    expect color_on(tab, "trim", 1194.0, 450.0) == TestColor { r: 200, g: 32, b: 47, a: 255 }
+  }
+}
+
+test "the poster, Hurry, the inks and the controls for retouching are in view together" {
+  (width, is_touched) = each((1280, false), (1280, true), (390, true))
+  tab = if is_touched { open_touch_screen() } else { open_circus() }
+  tab.resize(width, 800)
+  draw_line(tab, 100, 300, 300, 200ms)
+  for control in ["Retouch", "Busiest", "Teal", "Re-ink", "Hurry"] { tab.tap(control) }
+  expect readout(tab) == "Vessel 1 of 1: a teal hairline with 100%"
+  for part in [".poster", ".tools", ".retouching", ".inks"] {
+    box = tab.bounding_box(css(part))
+    expect box.y >= 0.0
+      and box.y + box.height <= 800.0
+      and not tab.overflows_horizontally(css(part))
+  }
 }

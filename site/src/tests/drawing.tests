@@ -1,8 +1,7 @@
-import test_tabs { BrowserTab, css, wait }
-import ./tests/gestures {
-  announcement, click_all, color_on, crimson, draw_line, open_circus, point_to, scale_of,
-  stored_poster, uninked, vessel_count,
-}
+// Drawing with a mouse or a finger, and what interrupts that. The keyboard's is in nib.tests.
+import test_tabs { BrowserTab, TestColor, css, wait }
+import ../rules/ringmaster
+import ./gestures { announcement, click_all, color_on, crimson, draw_line, open_circus, point_to, scale_of, stored_poster, uninked, vessel_count }
 
 with test_tabs
 
@@ -26,6 +25,30 @@ test "a slow stroke is wide, and a quick one is fine" {
   expect color_on(tab, "drawing", 160, 500).a > 0 and color_on(tab, "drawing", 160, 505).a == 0
 }
 
+test "a vessel is inked in the chosen color" {
+  tab = open_circus()
+  tab.click("Teal")
+  draw_line(tab, 100, 300, 300, 1s)
+  wait(8s)
+  expect color_on(tab, "drawing", 250, 300) == TestColor { r: 8, g: 132, b: 122, a: 255 }
+}
+
+test "two equal vessels get half of the traffic each" {
+  tab = open_circus()
+  draw_line(tab, 100, 300, 303, 1s)
+  draw_line(tab, 100, 700, 303, 1s)
+  expect announcement(tab).starts_with("That lane gets 50% of the traffic.")
+}
+
+test "the hints show only while the poster is blank" {
+  tab = open_circus()
+  wait(400ms)
+  expect color_on(tab, "troupe", 120, 500).a > 0
+  tab.click("Fat shortcut")
+  wait(400ms)
+  expect color_on(tab, "troupe", 120, 500).a == 0
+}
+
 test "a stroke shows while it's drawn, and may be let go outside the poster" {
   tab = open_circus()
   point_to(tab, 900, 300)
@@ -36,6 +59,17 @@ test "a stroke shows while it's drawn, and may be let go outside the poster" {
   expect vessel_count(tab) == 0 and color_on(tab, "troupe", 1000, 300) == uninked
   tab.pointer_up()
   expect vessel_count(tab) == 1
+}
+
+test "Escape drops the stroke in hand, and one inside the ring is refused" {
+  tab = open_circus()
+  point_to(tab, 100, 300)
+  tab.pointer_down()
+  point_to(tab, 300, 300)
+  tab.press("escape")
+  tab.pointer_up()
+  draw_line(tab, 520, 500, 150, 200ms)
+  expect vessel_count(tab) == 0 and announcement(tab) == ringmaster.too_short
 }
 
 test "a second finger doesn't steal the brush" {

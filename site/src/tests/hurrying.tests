@@ -1,12 +1,10 @@
+// Hurry, its key, and what calls it off.
 import test_tabs { BrowserTab, TestColor, becomes_true, css, wait }
-import ./rules/acts { Act }
-import ./rules/ringmaster
-import ./rules/samples { hatching, line }
-import ./rules/stroke { Stroke }
-import ./tests/gestures {
-  announcement, banner, click_all, gold, open_circus, open_with, press_keys, readout, scale_of,
-  store_poster, stored_poster, uninked, vessel_count,
-}
+import ../rules/acts { Act }
+import ../rules/ringmaster
+import ../rules/samples { hatching, line }
+import ../rules/stroke { Stroke }
+import ./gestures { announcement, banner, click_all, gold, open_circus, open_with, press_keys, readout, scale_of, store_poster, stored_poster, uninked, vessel_count }
 
 with test_tabs
 

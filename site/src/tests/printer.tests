@@ -1,15 +1,8 @@
-import test_tabs { TestColor, becomes_true, wait }
-import ./tests/gestures { banner, color_on, draw_line, open_circus }
+// The banner's words, and Save poster.
+import test_tabs { becomes_true, wait }
+import ./gestures { banner, color_on, open_circus }
 
 with test_tabs
-
-test "a vessel is inked in the chosen color" {
-  tab = open_circus()
-  tab.click("Teal")
-  draw_line(tab, 100, 300, 300, 1s)
-  wait(8s)
-  expect color_on(tab, "drawing", 250, 300) == TestColor { r: 8, g: 132, b: 122, a: 255 }
-}
 
 test "the banner goes when it has no words, and typing a P there doesn't pause the show" {
   tab = open_circus()

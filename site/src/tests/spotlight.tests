@@ -1,7 +1,6 @@
+// The roll call, and the spotlight that follows a cell.
 import test_tabs { BrowserTab, becomes_true, css, wait }
-import ./tests/gestures {
-  announcement, click_all, click_at, color_on, draw_line, open_circus, vessel_count,
-}
+import ./gestures { announcement, click_all, click_at, color_on, draw_line, open_circus, vessel_count }
 
 with test_tabs
 
