@@ -3,7 +3,10 @@ import test_tabs { BrowserTab, TestColor, wait }
 import ../rules/acts { Act }
 import ../rules/ringmaster
 import ../rules/samples { specks }
-import ./gestures { announcement, click_all, color_on, open_circus, open_with, readout, save_of, stored_poster, vessel_count }
+import ./gestures {
+  announcement, click_all, color_on, open_circus, open_with, readout, save_of, stored_poster,
+  vessel_count,
+}
 
 with test_tabs
 

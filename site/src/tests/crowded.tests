@@ -3,7 +3,9 @@ import test_tabs { BrowserTab, TestColor, becomes_true, css, wait }
 import ../rules/ringmaster
 import ../rules/samples { line }
 import ../rules/stroke { Stroke }
-import ./gestures { announcement, click_all, color_on, crimson, cross_section, open_with, vessel_count }
+import ./gestures {
+  announcement, click_all, color_on, crimson, cross_section, open_with, vessel_count,
+}
 
 with test_tabs
 

@@ -4,7 +4,10 @@ import ../rules/circus { Circus }
 import ../rules/ringmaster { welcome }
 import ../rules/samples { line }
 import ../rules/save { Saved, read_poster }
-import ./gestures { announcement, banner, clear_poster, draw_line, house_words, open_circus, open_older_lion, save_of, stored_poster, vessel_count }
+import ./gestures {
+  announcement, banner, clear_poster, draw_line, house_words, open_circus, open_older_lion, save_of,
+  stored_poster, vessel_count,
+}
 
 with test_tabs
 

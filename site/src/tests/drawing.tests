@@ -1,7 +1,10 @@
 // Drawing with a mouse or a finger, and what interrupts that. The keyboard's is in nib.tests.
 import test_tabs { BrowserTab, TestColor, css, wait }
 import ../rules/ringmaster
-import ./gestures { announcement, click_all, color_on, crimson, draw_line, open_circus, point_to, scale_of, stored_poster, uninked, vessel_count }
+import ./gestures {
+  announcement, click_all, color_on, crimson, draw_line, open_circus, point_to, scale_of,
+  stored_poster, uninked, vessel_count,
+}
 
 with test_tabs
 
@@ -31,13 +34,6 @@ test "a vessel is inked in the chosen color" {
   draw_line(tab, 100, 300, 300, 1s)
   wait(8s)
   expect color_on(tab, "drawing", 250, 300) == TestColor { r: 8, g: 132, b: 122, a: 255 }
-}
-
-test "two equal vessels get half of the traffic each" {
-  tab = open_circus()
-  draw_line(tab, 100, 300, 303, 1s)
-  draw_line(tab, 100, 700, 303, 1s)
-  expect announcement(tab).starts_with("That lane gets 50% of the traffic.")
 }
 
 test "the hints show only while the poster is blank" {

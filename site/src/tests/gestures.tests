@@ -103,5 +103,13 @@ pub fn press_keys(tab: BrowserTab, keys: Str) {
   for key in keys.split(' ') { tab.press(key) }
 }
 
+// Draws 120 units to the right with the nib, at the width that this key sets. It leaves the nib
+// below the start, where the next dash won't touch this one.
+pub fn draw_dash(tab: BrowserTab, width: Int) {
+  tab.focus(css(".poster"))
+  press_keys(tab, "{width} space shift+right shift+right shift+right space")
+  press_keys(tab, "shift+left shift+left shift+left shift+down shift+down")
+}
+
 // The line under Retouch.
 pub fn readout(tab: BrowserTab) -> Text { tab.texts(css(".picked"))[0] }

@@ -4,7 +4,10 @@ import ../rules/acts { Act }
 import ../rules/ringmaster
 import ../rules/samples { hatching, line }
 import ../rules/stroke { Stroke }
-import ./gestures { announcement, banner, click_all, gold, open_circus, open_with, press_keys, readout, scale_of, store_poster, stored_poster, uninked, vessel_count }
+import ./gestures {
+  announcement, banner, click_all, gold, open_circus, open_with, press_keys, readout, scale_of,
+  store_poster, stored_poster, uninked, vessel_count,
+}
 
 with test_tabs
 
@@ -203,4 +206,19 @@ test "Escape, switching Pause, or any change to the poster calls off a Hurry" {
   expect (remark == ringmaster.called_off) == (interruption is not :act | :retouch | :undo)
   wait(1500ms)
   expect announcement(tab) == remark and tab.is_enabled("Hurry") == (interruption != :other_tab)
+}
+
+test "new words on the banner, or a second press, don't call off a Hurry" {
+  set_time_limit(120s)
+  tab = open_circus()
+  click_all(tab, ["Seal", "Lion", "Hurry"])
+  expect announcement(tab) == ringmaster.hurrying and tab.is_enabled("Hurry")
+  if each(true, false) {
+    tab.type(banner, "Pip")
+    expect tab.value(banner) == "Pip"
+  } else {
+    tab.click("Hurry")
+  }
+
+  expect finishes_in_time(tab)
 }

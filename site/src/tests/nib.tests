@@ -58,3 +58,13 @@ test "the nib and its legend show for the keyboard, and not for the pointer" {
   tab.press("p")
   expect not tab.is_visible(css(".nib")) and not tab.is_visible(css(".legend"))
 }
+
+test "the legend says what Enter does, which changes with Retouch" {
+  tab = open_circus()
+  tab.press("tab")
+  expect tab.texts(css(".legend"))[0].ends_with("Enter follows a cell.")
+  tab.click("Retouch")
+  tab.focus("Undo")
+  tab.press("shift+tab")
+  expect tab.texts(css(".legend"))[0].ends_with("Enter picks a vessel.")
+}

@@ -1,7 +1,10 @@
 // Posters and banners that an earlier version saved. Damaged ones are in damaged_saves.tests.
 import test_tabs
 import ../rules/acts { Act }
-import ./gestures { banner, clear_poster, click_all, color_on, full_device, house_words, open_circus, open_older_lion, save_of, store_poster, stored_poster, vessel_count }
+import ./gestures {
+  banner, clear_poster, click_all, color_on, full_device, house_words, open_circus, open_older_lion,
+  save_of, store_poster, stored_poster, vessel_count,
+}
 
 with test_tabs
 

@@ -29,3 +29,13 @@ test "the saved poster is a large PNG, which has the drawing but not the spotlig
   expect lion.body.be32(16) == 2400 and lion.body.be32(20) == 1800
   expect blank.body == spotlit.body and blank.body != lion.body
 }
+
+test "the banner keeps the first 60 of the letters that are pasted, after a reload too" {
+  letters = "abcdefg".repeat(10)
+  tab = open_circus()
+  tab.type(banner, "")
+  tab.paste(banner, letters)
+  expect tab.value(banner) == letters[..60]
+  tab.reload()
+  expect tab.value(banner) == letters[..60]
+}

@@ -3,7 +3,10 @@ import test_tabs { BrowserTab, TestColor, becomes_true, css, wait }
 import ../rules/acts { Act }
 import ../rules/samples { line }
 import ../rules/stroke { Stroke }
-import ./gestures { announcement, click_all, click_at, color_on, draw_line, gold, open_circus, open_with, press_keys, readout, scale_of, uninked, unpicked, vessel_count }
+import ./gestures {
+  announcement, click_all, click_at, color_on, draw_dash, draw_line, gold, open_circus, open_with,
+  press_keys, readout, scale_of, uninked, unpicked, vessel_count,
+}
 
 with test_tabs
 
@@ -177,4 +180,26 @@ test "the keyboard alone can retouch, and its shortcuts work from the switch" {
   expect tab.is_disabled("Widen") and tab.is_visible("Play")
   tab.press_in("Busiest", "ctrl+z")
   expect tab.is_disabled("Busiest") and tab.is_focused("Busiest")
+}
+
+test "a lane is widened to a highway at four notches, and no further than six" {
+  set_time_limit(120s)
+  tab = open_circus()
+  draw_dash(tab, 2)
+  expect readout(tab) == "Switch on to pick a vessel and correct it."
+  click_all(tab, ["Retouch", "Next", "Orange", "Re-ink"])
+  for (notches, gauge) in [
+    ("1 notch", "lane"),
+    ("2 notches", "lane"),
+    ("3 notches", "lane"),
+    ("4 notches", "highway"),
+    ("5 notches", "highway"),
+    ("6 notches", "highway"),
+  ] {
+    expect tab.is_enabled("Widen")
+    tab.click("Widen")
+    expect announcement(tab) == "Widened! Vessel 1 is {notches} out: an orange {gauge} with 100%."
+  }
+
+  expect tab.is_disabled("Widen")
 }

@@ -1,6 +1,8 @@
 // What a reload keeps and forgets, and saving on a full device.
 import test_tabs { wait }
-import ./gestures { banner, clear_poster, click_all, cross_section, draw_line, full_device, open_circus, vessel_count }
+import ./gestures {
+  banner, clear_poster, click_all, cross_section, draw_line, full_device, open_circus, vessel_count,
+}
 
 with test_tabs
 

@@ -1,10 +1,16 @@
 // The roll call, and the spotlight that follows a cell.
 import test_tabs { BrowserTab, becomes_true, css, wait }
-import ./gestures { announcement, click_all, click_at, color_on, draw_line, open_circus, vessel_count }
+import ./gestures {
+  announcement, click_all, click_at, color_on, draw_line, open_circus, vessel_count,
+}
 
 with test_tabs
 
 fn counts(tab: BrowserTab) -> List<Int> { tab.texts(css(".count")).filter_map(it => it.to_int()) }
+
+fn marked_stops(tab: BrowserTab) -> List<Text> { tab.texts(css("[aria-current=step]")) }
+
+fn lists_chute(tab: BrowserTab) -> Bool { tab.texts(css(".stop")).has("chute") }
 
 test "the roll call finds all 200, and Undo sends home just those who were out" {
   tab = open_circus()
@@ -34,7 +40,7 @@ test "the spotlight follows a cell chamber by chamber, and round again" {
   wait(400ms)
   var stops = List<Text>()
   while not tab.has_text(css(".spotlight p"), "on trip 2") {
-    stop = tab.texts(css("[aria-current=step]"))[0]
+    stop = marked_stops(tab)[0]
     if stops.last() != stop { stops.push(stop) }
     wait(400ms)
   }
@@ -82,7 +88,7 @@ test "through the lungs, the words say in turn where the cell is going, is and h
     words = news(tab)
     if heard.last() != words { heard.push(words) }
     is_in_lungs = not words.contains("ventricle") and not words.contains("atrium")
-    expect (tab.texts(css("[aria-current=step]")) == ["tent"]) == is_in_lungs
+    expect (marked_stops(tab) == ["tent"]) == is_in_lungs
     if is_in_lungs { expect counts(tab)[1] > 0 }
   }
 
@@ -93,4 +99,41 @@ test "through the lungs, the words say in turn where the cell is going, is and h
     "is carrying oxygen to the left heart",
     "bounds into the left atrium",
   ]
+}
+
+test "out of the ring, the words and the roll call go from flight to vessel to vein" {
+  set_time_limit(120s)
+  tab = open_circus()
+  click_all(tab, ["Fat shortcut", "Follow a cell"])
+  var heard = List<(Text, Text)>()
+  while not tab.has_text(css(".spotlight p"), "on trip 2") {
+    expect not lists_chute(tab)
+    now = (marked_stops(tab)[0], news(tab))
+    if heard.last() != now { heard.push(now) }
+    wait(200ms)
+  }
+
+  expect heard[heard.size - 3..] == [
+    ("flight", "is fired from the cannon"),
+    ("vessel", "spends its load inking your line"),
+    ("vein", "takes a vein home"),
+  ]
+}
+
+test "a cell whose vessel is undone parachutes, and the roll call lists a chute just for that" {
+  set_time_limit(120s)
+  tab = open_circus()
+  click_all(tab, ["Fat shortcut", "Follow a cell"])
+  while marked_stops(tab) != ["vessel"] { wait(200ms) }
+  tab.press("p")
+  expect marked_stops(tab) == ["vessel"] and not lists_chute(tab)
+
+  tab.click("Undo")
+  expect tab.has_text(css(".spotlight p"), "parachutes back to its seat, on trip 1.")
+  expect marked_stops(tab) == ["chute"] and lists_chute(tab)
+
+  tab.click("Play")
+  expect becomes_true(3s, () => marked_stops(tab) != ["chute"])
+  expect tab.has_text(css(".spotlight p"), "waits ringside, on trip 1.")
+  expect marked_stops(tab) == ["seat"] and not lists_chute(tab)
 }

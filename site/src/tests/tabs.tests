@@ -3,7 +3,10 @@ import test_tabs { wait }
 import ../rules/acts { Act }
 import ../rules/ringmaster
 import ../rules/stroke { Stroke }
-import ./gestures { announcement, banner, clear_poster, click_all, draw_line, open_circus, open_older_lion, open_with, readout, save_of, store_poster, stored_poster, unpicked, vessel_count }
+import ./gestures {
+  announcement, banner, clear_poster, click_all, draw_line, open_circus, open_older_lion, open_with,
+  readout, save_of, store_poster, stored_poster, unpicked, vessel_count,
+}
 
 with test_tabs
 

@@ -1,6 +1,9 @@
 // Undo, Redo and Clear. What a reload leaves of them is in saving.tests.
 import test_tabs { wait }
-import ./gestures { announcement, clear_poster, click_all, color_on, crimson, cross_section, draw_line, open_circus, vessel_count }
+import ./gestures {
+  announcement, clear_poster, click_all, color_on, crimson, cross_section, draw_line, open_circus,
+  vessel_count,
+}
 
 with test_tabs
 
