@@ -6,6 +6,7 @@ import ./hand
 import ./paint/vessels { rgb_of }
 import ./rules/acts { Act }
 import ./rules/stroke { Pigment }
+import ./saves
 import ./show
 import ./rules/ringmaster
 import ./paint/print { print_png }
@@ -73,7 +74,7 @@ pub view Tools() {
 }
 
 fn save_poster() {
-  if await print_png(copy show.circus, copy show.billing) is some(file) {
+  if await print_png(copy show.circus, copy saves.billing) is some(file) {
     Files.download(file)
     show.say(ringmaster.printed)
   } else {
@@ -87,8 +88,8 @@ pub view Printer() {
       aria-label="Words on the banner"
       placeholder="Words on the banner"
       maxlength="60"
-      value={show.billing}
-      on.input={show.set_billing(value)}
+      value={saves.billing}
+      on.input={saves.set_billing(value)}
     />
     <button class="primary" on.click={await save_poster()}>
       <Icon name={icons.download}/>"Save poster"

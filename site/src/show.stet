@@ -1,5 +1,4 @@
 // The state of the show, and the clock that drives it.
-import storage
 import ./paint/vessels { Vessel, vessels_of }
 import ./rules/acts { Act }
 import ./rules/brush { Brush }
@@ -10,57 +9,27 @@ import ./rules/point { Point }
 import ./rules/poster { Change }
 import ./rules/retouch { Retouch }
 import ./rules/ringmaster
-import ./rules/save { Saved, read_poster }
 import ./rules/stroke { Stroke, fit_on_a_poster }
+import ./saves
 
 // These are in milliseconds. A hidden tab gets no frames, so a long gap counts as a short one.
 const longest_gap = 250.0
 const longest_step = 20
 const reeling_time = 900.0
 
-const house_billing = "200 red cells ★ one heart ★ no intermission"
-
 // Vessels that have already left the circulation, and are still being wound in.
 pub data Reel { vessels: List<Vessel>, progress: F64 = 0.0 }
 
-// The area :unsent outlasts a crash. If another tab changes the poster, this one starts again from
-// that, so Undo can't erase its work unseen.
-live saved = storage.slot(
-  "poster",
-  Saved {},
-  from_text: read_poster,
-  area: :unsent,
-  on.outside_change: reopen(),
-)
+// If another tab changes the poster, this one starts again from that, so Undo can't erase its work
+// unseen.
+live save = saves.poster(on.arrival: reopen())
 
-live saved_billing = storage.slot<Text>("billing", house_billing, area: :unsent)
-
-// What earlier versions saved stands in until there's a later save, even a damaged one. It isn't
-// copied as the page opens, since a save that a crash took may still be on its way back.
-live older = storage.slot(
-  "poster",
-  Saved {},
-  from_text: read_poster,
-  on.outside_change: if @shows_older { reopen() },
-)
-
-live older_billing = storage.slot<Text>("billing", house_billing)
-live shows_older = @saved.found is none and not @saved.is_unreadable
-live shows_older_billing = @saved_billing.found is none and not @saved_billing.is_unreadable
-
-// The words on the poster's banner.
-pub live billing = if @shows_older_billing { @older_billing.value } else { @saved_billing.value }
-
-// Whether a blank poster, or the house's words, stand in for a save that can't be read.
-live is_poster_lost = @vessel_count == 0
-  and if @shows_older { @older.is_unreadable } else { @saved.is_unreadable }
-
-live is_billing_lost = @billing == house_billing
-  and if @shows_older_billing { @older_billing.is_unreadable } else { @saved_billing.is_unreadable }
+// Whether a blank poster stands in for one that can't be read.
+live is_poster_lost = @vessel_count == 0 and @save.is_unreadable
 
 // The ringmaster's greeting follows the saves, until he has something else to say.
 var said: Text? = none
-pub live remark = @said else ringmaster.greeting(@is_poster_lost, @is_billing_lost)
+pub live remark = @said else ringmaster.greeting(@is_poster_lost, saves.is_billing_lost)
 
 pub var circus = Circus([])
 pub var reel: Reel? = none
@@ -94,8 +63,6 @@ pub live vessel_count = @circus.poster.strokes.size
 pub live acts_on_stage = Act.all.filter(act => act.is_among(@circus.poster.strokes))
 
 pub fn say(words: Str) { @said = words }
-
-pub fn set_billing(words: Str) { @saved_billing.set(words) }
 
 pub fn toggle_pause() {
   call_off_hurry()
@@ -135,13 +102,13 @@ pub fn pick_near(target: Point, reach: F64) {
 
 pub fn draw(brush: Brush) {
   stroke = brush.stroke() else return say(ringmaster.too_short)
-  _ = catch_up()
+  _ = @save.catch_up()
   add([stroke])
 }
 
 pub fn bring_on(act: Act) {
   // Another tab may have brought on some of the act, or all of it.
-  _ = catch_up()
+  _ = @save.catch_up()
   missing = act.missing_from(@circus.poster.strokes)
   if missing.is_empty() { say(ringmaster.caught_up) } else { add(missing) }
 }
@@ -174,16 +141,8 @@ pub fn clear() {
   if @vessel_count > 0 { apply(:clear) }
 }
 
-// A frozen tab misses what the others save. This puts that up, and returns whether there was any.
-fn catch_up() -> Bool {
-  shown = @circus.edition
-  @saved.read_again()
-  @older.read_again()
-  @circus.edition != shown
-}
-
 fn apply(change: Change) {
-  if catch_up() {
+  if @save.catch_up() {
     say(ringmaster.caught_up)
     return
   }
@@ -193,7 +152,7 @@ fn apply(change: Change) {
   parachutes = @circus.troupe.parachutes()
   @circus.apply(change)
   @revision += 1
-  @saved.set(Saved { strokes: @circus.poster.strokes })
+  @save.set(@circus.poster.strokes)
   if @picked is none { pick(none) }
   gone = vessels.filter(vessel => not @circus.poster.circuit.layouts.any(it => it.id == vessel.id))
   @reel = if gone.is_empty() { none } else { Reel { vessels: gone } }
@@ -207,7 +166,7 @@ fn apply(change: Change) {
 
 fn reopen() {
   call_off_hurry()
-  @circus.reopen(if @shows_older { @older.value.strokes } else { @saved.value.strokes })
+  @circus.reopen(@save.strokes)
   @revision += 1
   @reel = none
   pick(none)

@@ -2,6 +2,7 @@
 import browser
 import ./paint/backdrop
 import ./paint/pen { Pen, wipe }
+import ./saves
 import ./show
 import ./paint/invitation { paint_invitation }
 import ./paint/spotlight { paint_spotlight }
@@ -26,7 +27,7 @@ fn paint(pen: Pen, layer: Layer) {
   match layer {
     :paper => backdrop.paint_paper(pen)
     :drawing => paint_drawing(pen, show.circus.poster)
-    :trim => backdrop.paint_trim(pen, show.billing)
+    :trim => backdrop.paint_trim(pen, saves.billing)
     :troupe => paint_live(pen)
     :pick => if show.picked is some(vessel) {
       paint_highlight(pen, vessels_of(show.circus.poster)[vessel])
@@ -38,7 +39,7 @@ fn paint(pen: Pen, layer: Layer) {
 fn version_of(layer: Layer) -> Text {
   match layer {
     :paper => ""
-    :trim => show.billing
+    :trim => saves.billing
     :drawing => "{show.circus.edition}"
     :troupe => "{show.frame_number}"
     :pick => if show.picked is some(vessel) { "{vessel} {show.revision}" } else { "" }
