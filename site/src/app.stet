@@ -1,13 +1,13 @@
 import widgets/dialog
+import ./changes
 import ./commands
 import ./panel
 import ./retouching { Retouching }
 import ./roll_call { RollCall }
-import ./show
 import ./stage { Stage }
 
 // A reload forgets how to undo a Clear, so the page never makes one without a yes.
-claim before show.clear() { dialog.confirm returned true }
+claim before changes.clear() { dialog.confirm returned true }
 
 view Page() {
   <main class="circus dark" on.keydown={commands.hear(event)}>

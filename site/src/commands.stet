@@ -1,8 +1,12 @@
 // The keyboard's shortcuts.
 import widgets/shortcuts { Command, Listener }
+import ./changes
+import ./clock
 import ./hand
+import ./hurrying
 import ./nib
-import ./show
+import ./pick
+import ./star
 
 type Order = undo | redo | hurry | pause | cancel
 
@@ -19,16 +23,16 @@ const commands: List<Command<Order>> = [
 pub fn hear(key: KeyEvent) {
   order = @listener.press(key, commands) else return
   match order {
-    :undo => show.undo()
-    :redo => show.redo()
-    :hurry => if not key.repeat { show.start_hurry() }
-    :pause => if not key.repeat { show.toggle_pause() }
+    :undo => changes.undo()
+    :redo => changes.redo()
+    :hurry => if not key.repeat { hurrying.start() }
+    :pause => if not key.repeat { clock.toggle_pause() }
     :cancel => {
       hand.let_go()
       nib.let_go()
-      show.follow(none)
-      show.pick(none)
-      show.call_off_hurry()
+      star.follow(none)
+      pick.drop()
+      hurrying.call_off()
     }
   }
 }

@@ -1,10 +1,13 @@
 // What the pointer is doing to the poster.
+import ./changes
+import ./pick
 import ./rules/brush { Brush }
+import ./rules/commute { cell_near }
 import ./rules/paper
 import ./rules/point { Point }
 import ./rules/stroke { Pigment }
 import ./show
-import ./rules/commute { cell_near }
+import ./star
 
 // These are in the screen's pixels.
 const picking_reach = 24.0
@@ -57,12 +60,12 @@ pub fn lift(event: PointerEvent) {
   ended = @gesture.take() else return
 
   // On a small screen a click can slip far enough to make a stroke, so the click comes first.
-  if ended.is_click and show.is_retouching {
-    show.pick_near(ended.start, picking_reach * units_per_pixel(event))
-  } else if ended.is_click and (ended.cell is not none or show.star is not none) {
-    show.follow(ended.cell)
+  if ended.is_click and pick.is_retouching {
+    pick.choose_near(ended.start, picking_reach * units_per_pixel(event))
+  } else if ended.is_click and (ended.cell is not none or star.number is not none) {
+    star.follow(ended.cell)
   } else {
-    show.draw(ended.brush)
+    changes.draw(ended.brush)
   }
 }
 
@@ -73,7 +76,7 @@ pub fn interrupt(event: PointerEvent) {
 // The line ends where it had got to, since an interruption needn't say where the pointer is.
 fn cut_short() {
   ended = @gesture.take() else return
-  if not ended.is_click { show.draw(ended.brush) }
+  if not ended.is_click { changes.draw(ended.brush) }
 }
 
 pub fn let_go() { @gesture = none }

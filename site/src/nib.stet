@@ -1,11 +1,14 @@
 // What the keyboard is doing to the poster. Its nib stands in for the pointer.
+import ./changes
 import ./hand
+import ./pick
 import ./rules/brush { Brush }
 import ./rules/commute { cell_near }
 import ./rules/paper
 import ./rules/point { Point }
 import ./rules/stroke { thinnest, widest }
 import ./show
+import ./star
 
 const step = 10.0
 const stride = 40.0
@@ -33,8 +36,8 @@ pub fn press(event: KeyEvent) {
     "3" => @width = widest
     " " if event.repeat => {}
     " " => if @brush is none { @brush = Brush(hand.pigment, @tip, 0.0) } else { lift() }
-    "Enter" if show.is_retouching => show.pick_near(@tip, F64.infinity())
-    "Enter" => show.follow(cell_near(show.circus, @tip, F64.infinity()))
+    "Enter" if pick.is_retouching => pick.choose_near(@tip, F64.infinity())
+    "Enter" => star.follow(cell_near(show.circus, @tip, F64.infinity()))
     else => return
   }
 
@@ -66,7 +69,7 @@ fn move(event: KeyEvent, direction: Point) {
 
 fn lift() {
   ended = @brush.take() else return
-  show.draw(ended)
+  changes.draw(ended)
 }
 
 pub view Nib() {
@@ -82,6 +85,6 @@ pub view Nib() {
   <p class="legend">
     "Arrows move, and Shift hurries. Space starts and ends a stroke. "
     "1, 2 and 3 set its width. "
-    if show.is_retouching { "Enter picks a vessel." } else { "Enter follows a cell." }
+    if pick.is_retouching { "Enter picks a vessel." } else { "Enter follows a cell." }
   </p>
 }

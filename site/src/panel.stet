@@ -2,14 +2,18 @@
 import icons { Icon }
 import widgets/dialog
 import ./button { Button }
+import ./changes
+import ./clock
 import ./hand
+import ./hurrying
+import ./paint/print { print_png }
 import ./paint/vessels { rgb_of }
+import ./remark
 import ./rules/acts { Act }
+import ./rules/ringmaster
 import ./rules/stroke { Pigment }
 import ./saves
 import ./show
-import ./rules/ringmaster
-import ./paint/print { print_png }
 
 pub view Inks() {
   <div class="inks" role="group" aria-label="Ink">
@@ -29,7 +33,7 @@ pub view Inks() {
 pub view Acts() {
   <div class="buttons" role="group" aria-label="Ready-made acts">
     for act in Act.all {
-      <Button is_enabled={not show.acts_on_stage.has(act)} on.press={show.bring_on(act)}>
+      <Button is_enabled={not show.whole_acts.has(act)} on.press={changes.bring_on(act)}>
         {act.label}
       </Button>
     }
@@ -37,7 +41,9 @@ pub view Acts() {
 }
 
 pub view Ringmaster() {
-  <p class="ringmaster" role="status">{show.remark}</p>
+  live greeting = ringmaster.greeting(changes.is_poster_lost, saves.is_billing_lost)
+
+  <p class="ringmaster" role="status">{remark.latest else @greeting}</p>
 }
 
 fn ask_to_clear() {
@@ -48,27 +54,27 @@ fn ask_to_clear() {
     accept: "Clear it",
     is_destructive: true,
   ) {
-    show.clear()
+    changes.clear()
   }
 }
 
 pub view Tools() {
   <div class="buttons tools">
-    <Button is_enabled={show.circus.poster.can_undo()} on.press={show.undo()}>
+    <Button is_enabled={show.circus.poster.can_undo()} on.press={changes.undo()}>
       <Icon name={icons.undo_2}/>"Undo"
     </Button>
-    <Button is_enabled={show.circus.poster.can_redo()} on.press={show.redo()}>
+    <Button is_enabled={show.circus.poster.can_redo()} on.press={changes.redo()}>
       <Icon name={icons.redo_2}/>"Redo"
     </Button>
     <Button is_enabled={show.vessel_count > 0} on.press={await ask_to_clear()}>
       <Icon name={icons.eraser}/>"Clear"
     </Button>
-    <Button is_enabled={not show.is_settled} on.press={show.start_hurry()}>
+    <Button is_enabled={not show.is_settled} on.press={hurrying.start()}>
       <Icon name={icons.fast_forward}/>"Hurry"
     </Button>
-    <button class.primary={show.is_paused} on.click={show.toggle_pause()}>
-      <Icon name={if show.is_paused { icons.play } else { icons.pause }}/>
-      if show.is_paused { "Play" } else { "Pause" }
+    <button class.primary={clock.is_paused} on.click={clock.toggle_pause()}>
+      <Icon name={if clock.is_paused { icons.play } else { icons.pause }}/>
+      if clock.is_paused { "Play" } else { "Pause" }
     </button>
   </div>
 }
@@ -76,9 +82,9 @@ pub view Tools() {
 fn save_poster() {
   if await print_png(copy show.circus, copy saves.billing) is some(file) {
     Files.download(file)
-    show.say(ringmaster.printed)
+    remark.say(ringmaster.printed)
   } else {
-    show.say(ringmaster.press_jammed)
+    remark.say(ringmaster.press_jammed)
   }
 }
 

@@ -1,17 +1,19 @@
 // The controls that pick a vessel and retouch it.
 import ./button { Button }
+import ./changes
 import ./hand
+import ./pick
 import ./rules/picking { busiest, neighbor }
 import ./rules/retouch { Retouch }
 import ./rules/ringmaster
 import ./show
 
-live can_pick = show.is_retouching and show.vessel_count > 0
+live can_pick = pick.is_retouching and show.vessel_count > 0
 
-fn step_by(step: Int) { show.pick(neighbor(show.picked, step, show.vessel_count)) }
+fn step_by(step: Int) { pick.choose(neighbor(pick.vessel, step, show.vessel_count)) }
 
 fn pick_busiest() {
-  show.pick(busiest(show.circus.poster.circuit.vessel_flows()))
+  pick.choose(busiest(show.circus.poster.circuit.vessel_flows()))
 }
 
 pub view Retouching() {
@@ -20,8 +22,8 @@ pub view Retouching() {
       <input
         type="checkbox"
         role="switch"
-        checked={show.is_retouching}
-        on.change={show.set_retouching(checked)}
+        checked={pick.is_retouching}
+        on.change={pick.set_retouching(checked)}
       />
       "Retouch"
     </label>
@@ -41,17 +43,19 @@ pub view Retouching() {
 }
 
 view Tool(label: Str, how: Retouch) {
-  <Button is_enabled={show.can_retouch(how)} on.press={show.retouch_picked(how)}>{label}</Button>
+  <Button is_enabled={changes.can_retouch(how)} on.press={changes.retouch_picked(how)}>
+    {label}
+  </Button>
 }
 
 view Picked() {
   <p class="picked" aria-live="polite" aria-atomic="true">
-    if show.picked is some(vessel) {
+    if pick.vessel is some(vessel) {
       <strong>"Vessel {vessel + 1} of {show.vessel_count}:"</strong>
       " {ringmaster.describe(show.circus.poster, vessel)}"
     } else if show.vessel_count == 0 {
       "There's no vessel to pick yet."
-    } else if show.is_retouching {
+    } else if pick.is_retouching {
       "No vessel is picked. Click one on the poster."
     } else {
       "Switch on to pick a vessel and correct it."

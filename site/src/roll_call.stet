@@ -1,8 +1,10 @@
 // Where the troupe is, and where the cell in the spotlight has got to.
+import ./pick
 import ./rules/cell { Stage }
 import ./rules/commute { Stop, news_of, stage_name, stop_at }
 import ./rules/troupe { troupe_size }
 import ./show
+import ./star
 
 table title_of(stage: Stage) -> Str {
   :right_heart => "Right heart"
@@ -11,7 +13,7 @@ table title_of(stage: Stage) -> Str {
   :drawing     => "Drawing"
 }
 
-live star_stop = show.star.map(
+live star_stop = star.number.map(
   number => stop_at(show.circus.troupe.cells[number].place, show.circus.poster.circuit)
 )
 
@@ -39,18 +41,18 @@ pub view RollCall() {
 view Spotlight() {
   <div class="spotlight">
     <p>
-      if show.star is some(number) {
+      if star.number is some(number) {
         cell = show.circus.troupe.cells[number]
         <strong>{stage_name(number)}</strong>
         " {news_of(number, cell.place, show.circus.poster.circuit)}, on trip {cell.trips + 1}."
-      } else if show.is_retouching {
+      } else if pick.is_retouching {
         "While Retouch is on, a click picks a vessel and not a cell."
       } else {
         "Pick any cell on the poster, and a spotlight follows its commute."
       }
     </p>
-    <button on.click={show.toggle_spotlight()}>
-      if show.star is none { "Follow a cell" } else { "Lights up" }
+    <button on.click={star.toggle()}>
+      if star.number is none { "Follow a cell" } else { "Lights up" }
     </button>
   </div>
 }

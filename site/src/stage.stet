@@ -1,17 +1,21 @@
 // The poster on the page. It's a stack of canvases, and each is repainted only when it has to be.
 import browser
-import ./paint/backdrop
-import ./paint/pen { Pen, wipe }
-import ./saves
-import ./show
-import ./paint/invitation { paint_invitation }
-import ./paint/spotlight { paint_spotlight }
-import ./paint/reel { paint_reeling }
+import ./clock
 import ./hand
 import ./nib { Nib }
-import ./paint/vessels { paint_draft, paint_drawing, vessels_of }
-import ./paint/highlight { paint_highlight }
+import ./paint/backdrop
 import ./paint/cells { paint_performance }
+import ./paint/highlight { paint_highlight }
+import ./paint/invitation { paint_invitation }
+import ./paint/pen { Pen, wipe }
+import ./paint/reel { paint_reeling }
+import ./paint/spotlight { paint_spotlight }
+import ./paint/vessels { paint_draft, paint_drawing, vessels_of }
+import ./pick
+import ./reeling
+import ./saves
+import ./show
+import ./star
 
 const most_pixels = 2400
 const dabs_a_frame = 700
@@ -29,7 +33,7 @@ fn paint(pen: Pen, layer: Layer) {
     :drawing => paint_drawing(pen, show.circus.poster)
     :trim => backdrop.paint_trim(pen, saves.billing)
     :troupe => paint_live(pen)
-    :pick => if show.picked is some(vessel) {
+    :pick => if pick.vessel is some(vessel) {
       paint_highlight(pen, vessels_of(show.circus.poster)[vessel])
     }
   }
@@ -41,8 +45,8 @@ fn version_of(layer: Layer) -> Text {
     :paper => ""
     :trim => saves.billing
     :drawing => "{show.circus.edition}"
-    :troupe => "{show.frame_number}"
-    :pick => if show.picked is some(vessel) { "{vessel} {show.revision}" } else { "" }
+    :troupe => "{clock.frame_number}"
+    :pick => if pick.vessel is some(vessel) { "{vessel} {show.vessel_changes}" } else { "" }
   }
 }
 
@@ -68,20 +72,20 @@ fn keep_painted(canvas: HTMLCanvasElement, layer: Layer) {
 // that's added, retouched or taken away still shows at once, and so does the last of the color.
 // A blank canvas doesn't wait either.
 fn rest() {
-  shown = (show.revision, show.is_settled)
+  shown = (show.vessel_changes, show.is_settled)
   for _ in 0..show.circus.poster.strokes.sum(stroke => stroke.dabs.size) / dabs_a_frame {
     _ = await Window.next_frame()
-    if (show.revision, show.is_settled) != shown or not @painted.has(:drawing) { return }
+    if (show.vessel_changes, show.is_settled) != shown or not @painted.has(:drawing) { return }
   }
 }
 
 fn paint_live(pen: Pen) {
   draft = if hand.draft is none { nib.draft } else { hand.draft }
-  if show.vessel_count == 0 and draft is none and show.reel is none { paint_invitation(pen) }
-  if show.reel is some(reel) { paint_reeling(pen, reel.vessels, reel.progress) }
+  if show.vessel_count == 0 and draft is none and reeling.reel is none { paint_invitation(pen) }
+  if reeling.reel is some(reel) { paint_reeling(pen, reel.vessels, reel.progress) }
   if draft is some(stroke) { paint_draft(pen, stroke) }
   paint_performance(pen, show.circus)
-  if show.star is some(number) { paint_spotlight(pen, show.circus, number) }
+  if star.number is some(number) { paint_spotlight(pen, show.circus, number) }
 }
 
 pub view Stage() {

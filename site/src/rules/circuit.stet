@@ -112,6 +112,9 @@ pub fn Circuit.is_blank(self) -> Bool { @stretches.is_empty() }
 
 pub fn Circuit.flow(self, stretch: Int) -> Int { @traffic.links[stretch].flow }
 
+// The place in drawing order of the vessel with this id, if it's on the poster.
+pub fn Circuit.place_of(self, id: Size?) -> Int? { @layouts.find_where(layout => layout.id == id) }
+
 // The flow in the busiest stretch of each vessel, in the order that they were drawn.
 pub fn Circuit.vessel_flows(self) -> List<Int> {
   var busiest = Map<Int, Int>()

@@ -1,5 +1,5 @@
 // What the ringmaster says about each change to the poster.
-import ./poster { Poster }
+import ./poster { Change, Poster }
 import ./retouch { Retouch }
 import ./traffic { whole_flow }
 
@@ -8,7 +8,7 @@ pub const too_short = "That won't hold a cell. Draw a longer line, outside the r
 pub const full_house = "Full house! That won't fit on this poster. Undo something, or clear it."
 pub const printed = "Hot off the press! Look in your downloads."
 pub const press_jammed = "The press has jammed. This browser couldn't make the picture."
-pub const encore = "Back by popular demand!"
+const encore = "Back by popular demand!"
 pub const caught_up = "Hold everything! Another tab has changed the poster, and here it is."
 pub const hurrying = "Hurry, hurry, hurry! My troupe is running for the color."
 pub const color_is_in = "Ta-da! The color is all in, and the poster is ready to save."
@@ -20,11 +20,20 @@ pub table greeting(is_poster_lost: Bool, is_billing_lost: Bool) -> Str {
   false | false => welcome
 }
 
-pub fn on_reeling_in(passengers: Int) -> Text {
+// This takes the poster as it is afterward, and counts the vessels and cells that it has lost.
+pub fn on_change(change: Change, poster: Poster, gone: Int, passengers: Int) -> Text {
+  match change {
+    :draw(strokes) => on_drawing(poster, strokes.size)
+    :retouch(vessel, how) => on_retouching(poster, vessel, how, passengers)
+    :undo | :redo | :clear => if gone == 0 { encore } else { on_reeling_in(passengers) }
+  }
+}
+
+fn on_reeling_in(passengers: Int) -> Text {
   "Reeled in, with {passengers.with_noun("passenger", "passengers")} sent home."
 }
 
-pub fn on_drawing(poster: Poster, added: Int) -> Text {
+fn on_drawing(poster: Poster, added: Int) -> Text {
   if added > 1 {
     return "Behold, {added} vessels! Now see what one slow, fat stroke does to them."
   }
@@ -47,8 +56,7 @@ pub fn on_drawing(poster: Poster, added: Int) -> Text {
   "That {gauge} gets {percent(flow)} of the traffic. {verdict}"
 }
 
-// This takes the poster as it is afterward.
-pub fn on_retouching(poster: Poster, vessel: Int, how: Retouch, passengers: Int) -> Text {
+fn on_retouching(poster: Poster, vessel: Int, how: Retouch, passengers: Int) -> Text {
   name = "Vessel {vessel + 1}"
   match how {
     :squeeze | :widen => {
