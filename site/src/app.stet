@@ -2,9 +2,9 @@ import widgets/dialog
 import ./changes
 import ./commands
 import ./panel
+import ./poster_view { PosterView }
 import ./retouching { Retouching }
 import ./roll_call { RollCall }
-import ./stage { Stage }
 
 // A reload forgets how to undo a Clear, so the page never makes one without a yes.
 claim before changes.clear() { dialog.confirm returned true }
@@ -12,7 +12,7 @@ claim before changes.clear() { dialog.confirm returned true }
 view Page() {
   <main class="circus dark" on.keydown={commands.hear(event)}>
     <h1 class="sr-only">"The Great Circulating Circus"</h1>
-    <Stage/>
+    <PosterView/>
     <aside class="panel">
       <panel.Ringmaster/>
       <panel.Tools/>

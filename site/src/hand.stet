@@ -2,8 +2,8 @@
 import ./changes
 import ./pick
 import ./rules/brush { Brush }
-import ./rules/commute { cell_near }
 import ./rules/paper
+import ./rules/picking { cell_near }
 import ./rules/point { Point }
 import ./rules/stroke { Pigment }
 import ./show

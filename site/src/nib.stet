@@ -3,8 +3,8 @@ import ./changes
 import ./hand
 import ./pick
 import ./rules/brush { Brush }
-import ./rules/commute { cell_near }
 import ./rules/paper
+import ./rules/picking { cell_near }
 import ./rules/point { Point }
 import ./rules/stroke { thinnest, widest }
 import ./show

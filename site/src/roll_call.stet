@@ -1,7 +1,9 @@
 // Where the troupe is, and where the cell in the spotlight has got to.
 import ./pick
-import ./rules/cell { Stage }
-import ./rules/commute { Stop, news_of, stage_name, stop_at }
+import ./rules/cell { stop_at }
+import ./rules/commute { Stage, Stop }
+import ./rules/names { name_of }
+import ./rules/news { news_of }
 import ./rules/troupe { troupe_size }
 import ./show
 import ./star
@@ -43,7 +45,7 @@ view Spotlight() {
     <p>
       if star.number is some(number) {
         cell = show.circus.troupe.cells[number]
-        <strong>{stage_name(number)}</strong>
+        <strong>{name_of(number)}</strong>
         " {news_of(number, cell.place, show.circus.poster.circuit)}, on trip {cell.trips + 1}."
       } else if pick.is_retouching {
         "While Retouch is on, a click picks a vessel and not a cell."

@@ -2,7 +2,7 @@
 import browser
 import math { pi }
 import ../rules/circus { Circus }
-import ../rules/commute { stage_name }
+import ../rules/names { name_of }
 import ../rules/paper
 import ../rules/point { Point }
 import ../rules/routes { location }
@@ -32,7 +32,7 @@ pub fn paint_spotlight(pen: Pen, circus: Circus, number: Int) {
   outline(pen, gold, 2)
 
   paint_cell(pen, circus, number, 2.6)
-  paint_name(pen, stage_name(number), center)
+  paint_name(pen, name_of(number), center)
 }
 
 fn paint_name(pen: Pen, name: Str, center: Point) {

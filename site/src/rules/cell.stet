@@ -1,32 +1,9 @@
-// One red cell, and its commute.
+// One red cell: where it is, how it moves on, and what it carries.
 import ./circuit { Circuit, Stretch }
-import ./commute { is_next_stop, stop_at }
+import ./commute { Room, Stage, Stop, is_in_order, is_next_stop }
 import ./point { Point, along }
 import ./traffic { home, whole_flow }
 import ./usher { Usher }
-
-pub type Stage = right_heart | lungs | left_heart | drawing
-
-// The order of a round trip. A cell stays in its stage, or goes on to the very next one.
-pub spec fn is_in_order(before: Stage, after: Stage) -> Bool {
-  before == after or match before {
-    :right_heart => after == :lungs
-    :lungs => after == :left_heart
-    :left_heart => after == :drawing
-    :drawing => after == :right_heart
-  }
-}
-
-// The aisle leads from the seats to the heart, and the barrel is the left ventricle's way out.
-pub table Room    | stage: Stage | seconds: F64 {
-  aisle           | :right_heart | 0.9
-  right_atrium    | :right_heart | 0.9
-  right_ventricle | :right_heart | 0.5
-  tent            | :lungs       | 1.4
-  left_atrium     | :left_heart  | 0.3
-  left_ventricle  | :left_heart  | 0.25
-  barrel          | :left_heart  | 0.2
-}
 
 const parachute_seconds = 1.6
 
@@ -46,6 +23,25 @@ pub fn Place.stage(self) -> Stage {
     :seat => :right_heart
     :inside(room, _) => room.stage
     :road(_) | :parachute(_, _) => :drawing
+  }
+}
+
+pub fn stop_at(place: Place, circuit: Circuit) -> Stop {
+  claim result.stage == place.stage()
+
+  match place {
+    :seat => :seat
+    :inside(:aisle | :right_atrium, _) => :right_atrium
+    :inside(:right_ventricle, _) => :right_ventricle
+    :inside(:lungs, _) => :lungs
+    :inside(:left_atrium, _) => :left_atrium
+    :inside(:left_ventricle | :barrel, _) => :left_ventricle
+    :parachute(_, _) => :parachute
+    :road(road) => match circuit.channels[road.channel].kind {
+      :flight => :flight
+      :vessel(_) => :vessel
+      :vein => :vein
+    }
   }
 }
 
@@ -131,8 +127,8 @@ fn place_after(room: Room, circuit: Circuit, edit usher: Usher) -> Place? {
   next: Room = match room {
     :aisle => :right_atrium
     :right_atrium => :right_ventricle
-    :right_ventricle => :tent
-    :tent => :left_atrium
+    :right_ventricle => :lungs
+    :lungs => :left_atrium
     :left_atrium => :left_ventricle
     :left_ventricle | :barrel if circuit.is_blank() => return none
     :left_ventricle => if usher.fires() { :barrel } else { return none }
@@ -216,7 +212,7 @@ fn Road.further(self, circuit: Circuit, seconds: F64) -> Road {
 // From 0 to 1. A cell loads up in a tent, and spends its load as the pressure falls along a vessel.
 pub fn Cell.oxygen(self, circuit: Circuit) -> F64 {
   match @place {
-    :inside(:tent, progress) => ((progress - 0.4) * 5.0).clamp(0.0, 1.0)
+    :inside(:lungs, progress) => oxygen_in_lungs(progress)
     :inside(room, _) if room.stage == :left_heart => 1.0
     :road(road) => {
       stretch = circuit.stretches[road.stretch]
@@ -226,3 +222,7 @@ pub fn Cell.oxygen(self, circuit: Circuit) -> F64 {
     else => 0.0
   }
 }
+
+// A cell fills up over a fifth of its way through the lungs, from 0.4 to 0.6. On either lung's
+// route it's in the tent by then, and is full just outside the door.
+pub fn oxygen_in_lungs(progress: F64) -> F64 { ((progress - 0.4) * 5.0).clamp(0.0, 1.0) }

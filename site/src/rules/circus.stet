@@ -1,6 +1,6 @@
 // The poster and the troupe together. The page can change them only through these methods.
-import ./cell { has_passed, is_carried_over, is_in_order, keeps_to_the_roads }
-import ./commute { is_next_stop, stop_at }
+import ./cell { has_passed, is_carried_over, keeps_to_the_roads, stop_at }
+import ./commute { is_in_order, is_next_stop }
 import ./plumbing { are_kept }
 import ./poster {
   Change, Poster, are_nested, differ_only_in_ink, is_changed_by, nested_posters_share_channels,

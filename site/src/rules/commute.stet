@@ -1,57 +1,41 @@
-// Picking a cell, and saying who and where it is.
-import ./cell { Place, Stage }
-import ./circuit { Circuit }
-import ./circus { Circus }
-import ./point { Point }
-import ./routes { location, lung_of }
+// The way round that every cell takes. It has four stages, which the roll call divides into stops.
+// Inside the ring, a cell goes through rooms, and a stop there may take in two of them.
 
-pub table Stop    | stage: Stage | label: Str  | news: Str {
-  seat            | :right_heart | "seat"      | "waits ringside"
-  right_atrium    | :right_heart | "atrium"    | "files into the right atrium"
-  right_ventricle | :right_heart | "ventricle" | "drops through the right ventricle"
-  tent            | :lungs       | "tent"      | "collects oxygen in a lung tent"
-  left_atrium     | :left_heart  | "atrium"    | "bounds into the left atrium"
-  left_ventricle  | :left_heart  | "ventricle" | "is loaded into the left ventricle"
-  flight          | :drawing     | "flight"    | "is fired from the cannon"
-  vessel          | :drawing     | "vessel"    | "spends its load inking your line"
-  vein            | :drawing     | "vein"      | "takes a vein home"
-  parachute       | :drawing     | "chute"     | "parachutes back to its seat"
-}
+pub type Stage = right_heart | lungs | left_heart | drawing
 
-pub fn stop_at(place: Place, circuit: Circuit) -> Stop {
-  claim result.stage == place.stage()
-
-  match place {
-    :seat => :seat
-    :inside(:aisle | :right_atrium, _) => :right_atrium
-    :inside(:right_ventricle, _) => :right_ventricle
-    :inside(:tent, _) => :tent
-    :inside(:left_atrium, _) => :left_atrium
-    :inside(:left_ventricle | :barrel, _) => :left_ventricle
-    :parachute(_, _) => :parachute
-    :road(road) => match circuit.channels[road.channel].kind {
-      :flight => :flight
-      :vessel(_) => :vessel
-      :vein => :vein
-    }
+// The order of a round trip. A cell stays in its stage, or goes on to the very next one.
+pub spec fn is_in_order(before: Stage, after: Stage) -> Bool {
+  before == after or match before {
+    :right_heart => after == :lungs
+    :lungs => after == :left_heart
+    :left_heart => after == :drawing
+    :drawing => after == :right_heart
   }
 }
 
-// These are progresses through a room. Each lung's route reaches its tent's wall at its own time,
-// and on both a cell is full just outside the door.
-const reaching_tent = [0.29, 0.36]
-const leaving_tent = 0.6
-const leaving_ventricle = 0.33
+// The aisle leads from the seats to the heart, and the barrel is the left ventricle's way out. The
+// lungs are the whole way from one side of the heart to the other, with a tent in the middle.
+pub table Room    | stage: Stage | seconds: F64 {
+  aisle           | :right_heart | 0.9
+  right_atrium    | :right_heart | 0.9
+  right_ventricle | :right_heart | 0.5
+  lungs           | :lungs       | 1.4
+  left_atrium     | :left_heart  | 0.3
+  left_ventricle  | :left_heart  | 0.25
+  barrel          | :left_heart  | 0.2
+}
 
-// What the spotlight says of a cell. Two of the stops reach well past the places that they name.
-pub fn news_of(number: Int, place: Place, circuit: Circuit) -> Str {
-  match place {
-    :inside(:tent, progress) if progress < reaching_tent[lung_of(number)] =>
-      "is on its way to a lung tent"
-    :inside(:tent, progress) if progress > leaving_tent => "is carrying oxygen to the left heart"
-    :inside(:barrel, progress) if progress > leaving_ventricle => Stop.flight.news
-    else => stop_at(place, circuit).news
-  }
+pub table Stop    | stage: Stage | label: Str {
+  seat            | :right_heart | "seat"
+  right_atrium    | :right_heart | "atrium"
+  right_ventricle | :right_heart | "ventricle"
+  lungs           | :lungs       | "tent"
+  left_atrium     | :left_heart  | "atrium"
+  left_ventricle  | :left_heart  | "ventricle"
+  flight          | :drawing     | "flight"
+  vessel          | :drawing     | "vessel"
+  vein            | :drawing     | "vein"
+  parachute       | :drawing     | "chute"
 }
 
 // The way round, stop by stop. The only way on from a flight is into a vessel that someone drew.
@@ -59,8 +43,8 @@ pub spec fn is_next_stop(before: Stop, after: Stop) -> Bool {
   before == after or match before {
     :seat => after == :right_atrium
     :right_atrium => after == :right_ventricle
-    :right_ventricle => after == :tent
-    :tent => after == :left_atrium
+    :right_ventricle => after == :lungs
+    :lungs => after == :left_atrium
     :left_atrium => after == :left_ventricle
     :left_ventricle => after == :flight
     :flight => after == :vessel
@@ -69,30 +53,3 @@ pub spec fn is_next_stop(before: Stop, after: Stop) -> Bool {
     :parachute => after == :seat
   }
 }
-
-pub fn cell_near(circus: Circus, target: Point, reach: F64) -> Int? {
-  var nearest: Int? = none, least = reach
-  for number, cell in circus.troupe.cells {
-    distance = location(number, cell.place, circus.poster.circuit).distance(target)
-    if distance < least { (nearest, least) = (number, distance) }
-  }
-
-  nearest
-}
-
-const titles: List<Text> = [
-  "The Great", "Madame", "Captain", "Little", "Daring", "Professor", "Flying", "Signor", "Tumbling",
-  "Mighty",
-]
-
-const names: List<Text> = [
-  "Globina", "Ruby", "Corpusclo", "Ferro", "Scarlet", "Hemo", "Rusty", "Carmine", "Rosso", "Poppy",
-  "Erythro", "Cherry", "Garnet", "Plasmini", "Pulsatilla", "Systolo", "Vermilio", "Capillaria",
-  "Marrow", "Cerise",
-]
-
-pub fn stage_name(number: Int) -> Text {
-  "{titles[(number + number / names.size) % titles.size]} {names[number % names.size]}"
-}
-
-expect Set.of(List.filled_by(200, stage_name)).size == 200

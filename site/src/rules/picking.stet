@@ -1,7 +1,9 @@
-// Finding the vessel to retouch. Each answer is a place in drawing order, counted from 0.
+// Finding the cell to follow, or the vessel to retouch. A vessel is given by its place.
 import ./circuit { Circuit }
+import ./circus { Circus }
 import ./plumbing { Channel }
 import ./point { Point }
+import ./routes { location }
 
 // Rounding can put equal distances, and equal vessels' flows, this far apart. They still tie.
 const distance_slop = 1e-6
@@ -9,6 +11,16 @@ const flow_slop = 5
 
 // How far a place is from a vessel's line, and from its wall.
 data Gap { line: F64, wall: F64 }
+
+pub fn cell_near(circus: Circus, target: Point, reach: F64) -> Int? {
+  var nearest: Int? = none, least = reach
+  for number, cell in circus.troupe.cells {
+    distance = location(number, cell.place, circus.poster.circuit).distance(target)
+    if distance < least { (nearest, least) = (number, distance) }
+  }
+
+  nearest
+}
 
 // The vessel with the nearest line, of those that have a wall within reach. The newest wins a tie.
 pub fn vessel_near(circuit: Circuit, target: Point, reach: F64) -> Int? {

@@ -1,7 +1,8 @@
 // Where each cell is on the poster, including its way through the heart and the tents.
 import math { pi, tau }
-import ./cell { Place, Road, Room }
+import ./cell { Place, Road }
 import ./circuit { Circuit }
+import ./commute { Room }
 import ./paper { ring_center }
 import ./point { Point, along, curve }
 import ./troupe { troupe_size }
@@ -47,7 +48,7 @@ fn in_room(number: Int, room: Room, progress: F64) -> Point {
     :right_atrium => along(vena_cava, progress) + elbow_room(number) * progress.powi(6)
     :right_ventricle =>
       along(right_ventricle, progress) + elbow_room(number) * (1.0 - progress.powi(3))
-    :tent => along(lungs[lung_of(number)], progress)
+    :lungs => along(lungs[lung_of(number)], progress)
     :left_atrium => along(left_atrium, progress) + elbow_room(number) * progress.sqrt()
     :left_ventricle => along(left_ventricle, progress) + elbow_room(number)
     :barrel => along(barrel, progress) + elbow_room(number) * (1.0 - progress).powi(4)

@@ -1,7 +1,7 @@
 // The whole company of cells. Nobody joins it and nobody leaves.
-import ./cell { Cell, Stage, is_between, is_carried_over, is_in_order, keeps_to_the_roads }
+import ./cell { Cell, is_between, is_carried_over, keeps_to_the_roads, stop_at }
 import ./circuit { Circuit }
-import ./commute { is_next_stop, stop_at }
+import ./commute { Stage, is_in_order, is_next_stop }
 import ./usher { Usher }
 
 pub const troupe_size = 200

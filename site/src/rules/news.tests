@@ -1,5 +1,8 @@
-import ./cell { Room }
+import ./circus { Circus }
+import ./commute { Room }
 import ./paper { ring_center }
+import ./point { Point }
+import ./routes { location }
 import ./samples { line }
 import ./troupe { troupe_size }
 

@@ -88,7 +88,7 @@ fn paint_live(pen: Pen) {
   if star.number is some(number) { paint_spotlight(pen, show.circus, number) }
 }
 
-pub view Stage() {
+pub view PosterView() {
   <div
     class="poster"
     role="application"
