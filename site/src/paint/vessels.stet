@@ -48,16 +48,17 @@ fn spread_of(width: F64, tone: Int) -> F64 {
   (24.0 + 0.4 * width) * (F64(tone) / F64(full_tone)).pow(0.7)
 }
 
+// In drawing order.
 pub fn vessels_of(poster: Poster) -> List<Vessel> {
   var vessels = List<Vessel>()
-  for i, channel in poster.circuit.channels {
-    :vessel(pigment) = channel.kind else continue
+  for place, number in poster.circuit.vessel_channels() {
+    channel = poster.circuit.channels[number]
     vessels.push(Vessel {
       id: channel.owner,
-      pigment,
+      pigment: poster.strokes[place].pigment,
       points: channel.points,
       widths: channel.widths,
-      tones: poster.ink.tones[i],
+      tones: poster.ink.tones[number],
     })
   }
 

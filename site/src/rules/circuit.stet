@@ -1,4 +1,15 @@
 // The circulation of a whole poster: which way the blood runs in each stretch, and how much of it.
+//
+// A vessel is known in three ways:
+// - Its place in drawing order, counted from 0, is its index in the poster's strokes and in
+//   `layouts`. The panel and a retouch go by that. It changes when an earlier vessel is removed.
+// - Its id is its layout's, and the `owner` of its channel, its flight and its vein. That stays the
+//   same for as long as the vessel is on the poster, so joints, the pick and the reel go by it.
+// - Its channel's number is its index in `channels`, among the flights and veins. Stretches, cells
+//   and color go by that. Drawing leaves the numbers alone, but removing a vessel can change them.
+//
+// `layouts` leads from a place to an id, `place_of` leads back, and `vessel_channels` leads from a
+// place to a channel's number.
 import ./layout { Layout }
 import ./plumbing { Channel, Plumbing, are_laid }
 import ./pressure { Pipe, is_ranking, pressures, ranks }
@@ -115,16 +126,19 @@ pub fn Circuit.flow(self, stretch: Int) -> Int { @traffic.links[stretch].flow }
 // The place in drawing order of the vessel with this id, if it's on the poster.
 pub fn Circuit.place_of(self, id: Size?) -> Int? { @layouts.find_where(layout => layout.id == id) }
 
-// The flow in the busiest stretch of each vessel, in the order that they were drawn.
+// The number of each vessel's channel, in drawing order.
+pub fn Circuit.vessel_channels(self) -> List<Int> {
+  List.filled_by(@channels.size, i => i).filter(i => @channels[i].kind is :vessel(_))
+}
+
+// The flow in the busiest stretch of each vessel, in drawing order.
 pub fn Circuit.vessel_flows(self) -> List<Int> {
-  var busiest = Map<Int, Int>()
+  var busiest = List.filled(@channels.size, 0)
   for i, stretch in @stretches {
-    if @channels[stretch.channel].kind is :vessel(_) {
-      busiest[stretch.channel] = max(busiest.get(stretch.channel) else 0, @flow(i))
-    }
+    busiest[stretch.channel] = max(busiest[stretch.channel], @flow(i))
   }
 
-  busiest.values()
+  @vessel_channels().map(channel => busiest[channel])
 }
 
 fn Stretch.reversed(self) -> Stretch {

@@ -1,7 +1,25 @@
 import ./point { Point }
+import ./retouch { Retouch }
 import ./samples { Board, Doodle, dashes, line, percents, strokes_of }
 import ./stroke { Dab }
 import ./traffic { whole_flow }
+
+test "a vessel's place, id and channel lead to each other, before and after a removal" (
+  doodles: [Doodle; 5],
+  pick: u8,
+) {
+  drawn = [line(100, 300, 280, 300)] + strokes_of(doodles, each(Board.all))
+  left = Retouch.remove.applied(drawn, Circuit(drawn).layouts, Int(pick) % drawn.size)
+  for strokes in [drawn, left] {
+    circuit = Circuit(strokes)
+    expect circuit.vessel_channels().size == strokes.size
+    for place, number in circuit.vessel_channels() {
+      (channel, layout) = (circuit.channels[number], circuit.layouts[place])
+      expect channel.is_vessel(layout.id) and channel.points == strokes[place].line(layout)
+      expect circuit.place_of(layout.id) == place
+    }
+  }
+}
 
 test "a lone vessel carries everything, however fine it is" {
   expect Circuit([line(100, 200, 400, 200, width: each(2.2, 28.0))]).vessel_flows() == [whole_flow]

@@ -84,8 +84,9 @@ pub fn Ink.settled(circuit: Circuit) -> Ink {
   ink
 }
 
-// The same color, on a poster that has gained some channels.
-pub fn Ink.extended_to(self, circuit: Circuit) -> Ink {
+// The same color, on a poster that has gained some strokes. Those only add channels at the end, so
+// each channel has kept its number, and there's no need to search as `carried_by_id` does.
+pub fn Ink.carried_by_number(self, circuit: Circuit) -> Ink {
   claim result.adds_nothing_to(self)
   claim if has_tones_for(circuit.channels[..@tones.size], @tones) { result.fits(circuit) }
 
@@ -94,8 +95,9 @@ pub fn Ink.extended_to(self, circuit: Circuit) -> Ink {
   ink
 }
 
-// The same color, on a poster that has been retouched. A vessel with a new ink is bare.
-pub fn Ink.carried_over(self, before: Circuit, after: Circuit) -> Ink {
+// The same color, on a poster that has been retouched. A removal renumbers the channels, so each is
+// searched for by its vessel's id and its line. A vessel with a new ink isn't found, and is bare.
+pub fn Ink.carried_by_id(self, before: Circuit, after: Circuit) -> Ink {
   claim result.keeps_just(self, before, after)
   claim if @fits(before) { result.fits(after) }
 

@@ -11,7 +11,7 @@ pub data Joint { host: Size, index: Size, at: Point }
 pub Joint is Json
 
 pub data Layout {
-  // Unlike a vessel's number, this stays the same when an earlier vessel is removed.
+  // Unlike a vessel's place in drawing order, this stays the same when an earlier one is removed.
   id: Size,
   // An end is loose if it has no joint, or if its host has left the poster.
   start: Joint?,

@@ -1,4 +1,4 @@
-// Finding the cell to follow, or the vessel to retouch. A vessel is given by its place.
+// Finding the cell to follow, by its number, or the vessel to retouch, by its drawing order.
 import ./circuit { Circuit }
 import ./circus { Circus }
 import ./plumbing { Channel }
@@ -24,7 +24,7 @@ pub fn cell_near(circus: Circus, target: Point, reach: F64) -> Int? {
 
 // The vessel with the nearest line, of those that have a wall within reach. The newest wins a tie.
 pub fn vessel_near(circuit: Circuit, target: Point, reach: F64) -> Int? {
-  gaps = circuit.channels.filter(it => it.kind is :vessel(_)).map(vessel => gap_to(vessel, target))
+  gaps = circuit.vessel_channels().map(number => gap_to(circuit.channels[number], target))
   least = try gaps.filter(gap => gap.wall <= reach).map(gap => gap.line).min()
   gaps.find_last_where(gap => gap.wall <= reach and gap.line <= least + distance_slop)
 }

@@ -59,14 +59,14 @@ pub fn Poster.apply(edit self, change: Change) {
       proof later_strokes_keep_channels(@strokes, old @strokes.size)
       prove identical(@strokes[..old @strokes.size], old @strokes)
       prove are_kept(old @circuit.channels, @circuit.channels)
-      @ink = @ink.extended_to(@circuit)
+      @ink = @ink.carried_by_number(@circuit)
       return
     }
     :retouch(vessel, how) => {
       @history.record(sheet)
       @strokes = how.applied(@strokes, @circuit.layouts, vessel)
       before = replace(edit @circuit, Circuit(@strokes))
-      @ink = @ink.carried_over(before, @circuit)
+      @ink = @ink.carried_by_id(before, @circuit)
       return
     }
     :clear => {
