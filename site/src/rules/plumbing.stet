@@ -13,6 +13,14 @@ pub const cannon = 1
 // An end joins a vessel if it's this close to its wall.
 const reach = 9.0
 
+// A level is a guess at the pressure, from the cannon's down to the veins'.
+const cannon_level = 1.0
+const vein_level = 0.0
+
+// Nothing flows between equal pressures, so a new vessel's ends differ in level by at least this.
+const least_fall_between_joints = 0.15
+const least_fall_with_loose_end = 0.3
+
 pub type Kind = flight | vessel(Pigment) | vein
 
 pub data Channel {
@@ -24,7 +32,7 @@ pub data Channel {
   widths: List<F64> = [],
   // The junction at each point that has one. Both ends do.
   junctions: Map<Int, Int> = Map(),
-  // A guess at the pressure at a vessel's two ends, from 1 at the cannon to 0 in the veins.
+  // The level at each of a vessel's two ends.
   levels: (F64, F64) = (0.0, 0.0),
 }
 
@@ -111,6 +119,9 @@ pub type Plumbing {
 data Spot { channel: Int, index: Int }
 type Hookup = from_cannon | to_vein | onto(Spot)
 
+// What each of a stroke's ends is to be hooked up to, and the record of that.
+data Plan { start: Hookup, end: Hookup, layout: Layout }
+
 // A stroke only ever adds channels at the end of the list, so earlier ones keep their numbers.
 pub fn Plumbing.new(strokes: [Stroke]) -> Plumbing {
   claim if strokes.is_empty() { result.channels.is_empty() }
@@ -163,24 +174,31 @@ fn Plumbing.add_vessel(edit self, stroke: Stroke) {
     and @channels.last() is some(vessel)
     and vessel.is_made_from(stroke, newest)
 
-  last = stroke.dabs.size - 1
-  (start, end) = match stroke.pinned_to {
-    some(pinned) => (
-      @hookup_of(pinned.start, pinned.starts_upstream),
-      @hookup_of(pinned.end, not pinned.starts_upstream),
-    )
-    none => @hookups(@vessel_near(stroke.dabs[0].at), @vessel_near(stroke.dabs[last].at))
+  Plan { start, end, layout } = match stroke.pinned_to {
+    some(pinned) => @plan_as_pinned(pinned)
+    none => @plan_afresh(stroke)
   }
 
-  layout = stroke.pinned_to else @layout_of(start, end)
   points = stroke.line(layout)
   from = @connect(start, points[0], layout.id)
-  to = @connect(end, points[last], layout.id)
+  to = @connect(end, points[points.size - 1], layout.id)
   widths = stroke.widths()
   levels = (@level(start), @level(end))
   kind = Kind.vessel(stroke.pigment)
   @lay(Channel { kind, owner: layout.id, points, widths, levels }, from, to)
   @layouts.push(layout)
+}
+
+fn Plumbing.plan_as_pinned(self, layout: Layout) -> Plan {
+  start = @hookup_of(layout.start, layout.starts_upstream)
+  end = @hookup_of(layout.end, not layout.starts_upstream)
+  Plan { start, end, layout }
+}
+
+fn Plumbing.plan_afresh(self, stroke: Stroke) -> Plan {
+  (first, last) = (stroke.dabs[0], stroke.dabs[stroke.dabs.size - 1])
+  (start, end) = @hookups(@touched_by(first.at), @touched_by(last.at))
+  Plan { start, end, layout: @layout_of(start, end) }
 }
 
 fn Plumbing.layout_of(self, start: Hookup, end: Hookup) -> Layout {
@@ -220,20 +238,23 @@ fn Plumbing.hookup_of(self, end: Joint?, is_upstream: Bool) -> Hookup {
   if is_upstream { :from_cannon } else { :to_vein }
 }
 
-// Nothing flows between equal pressures, so this chooses hookups that are well apart.
+// Takes what each end touches. If both touch at about the same level, only the start joins. A loose
+// end has the blood run the way that the stroke was drawn, unless there's too little fall that way.
 fn Plumbing.hookups(self, start: Hookup?, end: Hookup?) -> (Hookup, Hookup) {
   match (start, end) {
-    (some(a), some(b)) if (@level(a) - @level(b)).abs() >= 0.15 => (a, b)
-    (some(a), _) => (a, if @level(a) >= 0.3 { :to_vein } else { :from_cannon })
-    (none, some(b)) => (if @level(b) <= 0.7 { :from_cannon } else { :to_vein }, b)
+    (some(a), some(b)) if (@level(a) - @level(b)).abs() >= least_fall_between_joints => (a, b)
+    (some(a), _) if @level(a) >= vein_level + least_fall_with_loose_end => (a, :to_vein)
+    (some(a), _) => (a, :from_cannon)
+    (none, some(b)) if @level(b) <= cannon_level - least_fall_with_loose_end => (:from_cannon, b)
+    (none, some(b)) => (:to_vein, b)
     (none, none) => (:from_cannon, :to_vein)
   }
 }
 
 fn Plumbing.level(self, hookup: Hookup) -> F64 {
   match hookup {
-    :from_cannon => 1.0
-    :to_vein => 0.0
+    :from_cannon => cannon_level
+    :to_vein => vein_level
     :onto(spot) => {
       channel = @channels[spot.channel]
       (start, end) = channel.levels
@@ -294,7 +315,9 @@ spec fn Plumbing.kind_at(self, spot: Spot) -> Kind? { @channels.get(spot.channel
 
 fn Plumbing.point_at(self, spot: Spot) -> Point { @channels[spot.channel].points[spot.index] }
 
-fn Plumbing.vessel_near(self, end: Point) -> Hookup? {
+// The spot that a stroke's end would join. Unlike a click, which may pick anywhere on a vessel's
+// line, it goes to one of the vessel's points, and the oldest vessel wins a tie.
+fn Plumbing.touched_by(self, end: Point) -> Hookup? {
   :onto(try @nearest(end, reach, kind => kind is :vessel(_)))
 }
 
