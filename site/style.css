@@ -13,21 +13,17 @@ body {
   background: radial-gradient(ellipse at 38% 30%, #3d1820, #170b10 80%) fixed;
 }
 
+/* The layouts at the end of this file place the poster and the panel, and give their widths. */
 .circus {
   display: flex;
-  justify-content: center;
   align-items: center;
-  gap: 20px;
   min-height: 100dvh;
-  padding: 16px 20px;
   background: none;
   color: var(--cream);
 }
 
 .poster {
-  position: relative;
   flex: none;
-  width: min(100vw - 350px, (100dvh - 32px) * 4 / 3);
   aspect-ratio: 4 / 3;
   box-shadow: 0 10px 50px rgb(0 0 0 / 0.6);
   cursor: crosshair;
@@ -71,11 +67,12 @@ body {
 }
 
 .panel {
+  /* Under the poster, the panel has as many columns as fit. */
+  --panel-columns: repeat(auto-fit, minmax(280px, 1fr));
+
   position: relative;
   display: grid;
-  flex: none;
   gap: 14px;
-  width: 290px;
 }
 
 /* These words are centered and keep changing, and the browser would scroll to hold them still. */
@@ -183,30 +180,97 @@ body {
   .buttons button { padding-inline: 4px; }
 }
 
-/* Beside the panel, the poster stays in view while that scrolls past. */
-@media (orientation: landscape) and (width >= 568px) {
-  .poster { position: sticky; inset-block: 16px; }
+/*
+ * Just one of three layouts applies, and each is given whole:
+ *
+ *   Beside  in a window that's wider than it's tall, from a width of 568px
+ *   Strip   in a narrower one of that shape
+ *   Below   in an upright or square window
+ *
+ * 568px is a small phone held sideways. Beside the panel, that leaves the poster 244px, and
+ * src/tests/screens.tests asks for 240. A query can't read a variable, so if the panel gets wider,
+ * raise each 568px by as much, along with the sizes in that test and in README.md.
+ *
+ * Beside the panel or above its strip, the gap is never under 16px, since a browser gives the poster
+ * a touch that only just misses it.
+ */
 
-  @media (height <= 780px) {
-    .poster { align-self: start; }
+/* Beside. The poster is as large as both the width and the height allow, and stays in view. */
+@media (orientation: landscape) and (width >= 568px) {
+  .circus {
+    --panel-width: 290px;
+    --panel-gap: 20px;
+    --side-margin: 20px;
+    --top-margin: 16px;
+    --spare-width: 0px;
+    --room-across: calc(
+      100vw - var(--panel-width) - var(--panel-gap) - 2 * var(--side-margin) - var(--spare-width)
+    );
+    --room-down: calc(100dvh - 2 * var(--top-margin));
+
+    justify-content: center;
+    gap: var(--panel-gap);
+    padding: var(--top-margin) var(--side-margin);
   }
 
-  /* The gap is still wide, since a browser gives the poster a touch that only just misses it. */
-  @media (width <= 640px) {
-    .circus { gap: 16px; padding-inline: 8px; }
-    .poster { width: min(100vw - 324px, (100dvh - 32px) * 4 / 3); }
+  .poster {
+    position: sticky;
+    inset-block: var(--top-margin);
+    width: min(var(--room-across), var(--room-down) * 4 / 3);
+  }
+
+  .panel { flex: none; width: var(--panel-width); }
+}
+
+/* Beside, on a phone. The margins give way to the poster, and two pixels are left unused. */
+@media (orientation: landscape) and (568px <= width <= 640px) {
+  .circus { --panel-gap: 16px; --side-margin: 8px; --spare-width: 2px; }
+}
+
+/*
+ * Beside, where the panel has to scroll. The poster starts at the top, and not level with the
+ * panel's middle. 780px is a little over the panel's height and its margins, which come to about
+ * 770px with a mouse, so it should grow when the panel does.
+ */
+@media (orientation: landscape) and (width >= 568px) and (height <= 780px) {
+  .poster { align-self: start; }
+}
+
+/*
+ * Strip. A swipe on the poster draws, so the page stays still and the panel scrolls by itself. A
+ * poster that's 88dvh wide is 66dvh high, which leaves the strip 71px of a 280px screen.
+ */
+@media (orientation: landscape) and (width < 568px) {
+  .circus {
+    --side-margin: 8px;
+
+    flex-direction: column;
+    justify-content: start;
+    gap: 16px;
+    height: 100dvh;
+    padding: 8px 0 0;
+  }
+
+  .poster { position: relative; width: min(100% - 2 * var(--side-margin), 88dvh); }
+
+  .panel {
+    flex: 1;
+    grid-template-columns: var(--panel-columns);
+    width: 100%;
+    padding: 0 10px 16px;
+    overflow-y: auto;
   }
 }
 
-@media (orientation: portrait), (width < 568px) {
+/* Below. The poster takes the whole width, and scrolls with the panel. */
+@media (orientation: portrait) {
   .circus { flex-direction: column; justify-content: start; gap: 12px; padding: 8px; }
-  .poster { width: 100%; }
-  .panel { width: 100%; padding: 0 6px 16px; grid-template-columns: repeat(auto-fit, minmax(280px, 1fr)); }
+  .poster { position: relative; width: 100%; }
 
-  /* A swipe on the poster draws, so it leaves a strip of the screen for the panel to scroll in. */
-  @media (orientation: landscape) {
-    .circus { gap: 16px; height: 100dvh; padding: 8px 0 0; }
-    .poster { width: min(100% - 16px, 88dvh); }
-    .panel { flex: 1; overflow-y: auto; padding-inline: 10px; }
+  .panel {
+    flex: none;
+    grid-template-columns: var(--panel-columns);
+    width: 100%;
+    padding: 0 6px 16px;
   }
 }
