@@ -38,7 +38,7 @@ pub helper poster(on.arrival) {
 
   pub fn set(take strokes: List<Stroke>) { @later.set(Saved { strokes }) }
 
-  // A frozen tab misses what the others save. This has that arrive, and returns whether any did.
+  // A frozen tab misses what the others save. This looks again, and says if a poster arrived.
   pub fn catch_up() -> Bool {
     @has_arrived = false
     @later.read_again()
